@@ -1,0 +1,47 @@
+// Who is calling, and which rows they may reach. A statement takes each table from one of these
+// functions, and the library adds the site's condition, so a handler can't forget it.
+
+import keys
+import sql
+import server/auth
+import server/http { Staff }
+import server/row_ids
+import server/tables
+
+// ## Callers
+
+// In order of rank, since the library knows a role by its number.
+pub type Role = technician | admin
+
+// The admin has no row, and no row has this id.
+const admin_id: Str = "0"
+
+pub fn sign_in(request: http.SignInRequest, admin_token: keys.Key) -> auth.SignIn<Text> {
+  proof = auth.verify_key("ADMIN_TOKEN", request.bearer(), admin_token) catch e {
+    return auth.key_unavailable(e)
+  }
+
+  auth.by_proof_lookup(proof, _ => :found(copy admin_id, Int(Role.admin)))
+}
+
+// ## Tables
+
+pub type SiteKind {}
+pub SiteKind is auth.TenantKind { name = "site" }
+
+pub type Sites {}
+
+Sites is tables.OfTenant {
+  Tenant = SiteKind
+  name = "site"
+  tenant_column = "id"
+}
+
+pub Sites is row_ids.Table {
+  Key = Int
+  fn column() -> row_ids.Column { Sites.whole().ids_in("id") }
+}
+
+pub fn sites(admin: Staff<Text>) -> sql.Writable<Sites, sql.Everyone> {
+  Sites.whole().for_staff(admin)
+}

@@ -1,0 +1,36 @@
+// These tests run the real server beside an empty database, on a simulated network and clock.
+import json
+import keys { FakeKeys }
+import server/db { Schema }
+import server/scenarios { TestClient, anonymous, as_user }
+import server/test_db
+
+with scenarios
+
+const admin_token: Str = "the admin's token for tests"
+
+// The test database accepts any client, so its password is empty.
+with Keys, KeyChecks =
+  FakeKeys.with_keys([("DATABASE_URL", "".bytes), ("ADMIN_TOKEN", admin_token.bytes)])
+
+fn with_server(scene: fn()) { test_db.run(main, database.Migrations.steps, scene) }
+
+fn with_token(name: Str, token: Str) -> TestClient {
+  as_user(name).with_header("authorization", "Bearer {token}")
+}
+
+fn admin() -> TestClient { with_token("admin", admin_token) }
+
+fn named(name: Str) -> Text { json.object().text("name", name).finish() }
+
+// ## Sites and technicians
+
+test "the admin adds sites, each with a name of its own" {
+  with_server(() => {
+    expect anonymous().post("/sites", named("Oslo")).status() == 401
+    expect with_token("guesser", "a guess").post("/sites", named("Oslo")).status() == 401
+    expect admin().post("/sites", named("Oslo")).text_at("name") == "Oslo"
+    expect admin().post("/sites", named("Oslo")).text_at("code") == "name_taken"
+    expect admin().post("/sites", named("")).status() == 400
+  })
+}
