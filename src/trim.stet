@@ -1,0 +1,83 @@
+// Chooses the trim code for a desired correction. The arithmetic is exact, so a tie is a true tie.
+must not panic
+
+// Parts per billion, to the thousandth.
+pub type Ppb = Decimal(3)
+
+// A billion parts per billion is the whole frequency, which no offset or correction exceeds.
+pub const whole: Ppb = 1_000_000_000
+
+pub type Step = Ppb where 0 < it <= whole
+pub type Code = Int where -2_147_483_648 <= it <= 2_147_483_647
+
+// A code corrects the frequency by that many steps. The range needn't include zero.
+pub data Trim { step: Step, lowest: Code, highest: Code } where is_possible(step, lowest, highest)
+
+pub fn is_possible(step: Step, lowest: Code, highest: Code) -> Bool {
+  most_steps = whole.units / step.units
+  -most_steps <= lowest <= highest <= most_steps
+}
+
+pub fn Trim.has(self, code: Int) -> Bool { @lowest <= code <= @highest }
+
+pub fn Trim.correction(self, code: Code) -> Ppb {
+  require @has(code)
+  claim -whole <= result <= whole
+
+  Ppb.units(@step.units * code)
+}
+
+// How many codes are left between this one and the nearer end of the range.
+pub fn Trim.headroom(self, code: Code) -> Int {
+  require @has(code)
+  claim @has(code - result) and @has(code + result)
+  claim code - result == @lowest or code + result == @highest
+  claim result >= 0
+
+  min(code - @lowest, @highest - code)
+}
+
+pub data Advice { code: Code, needs_new_crystal: Bool }
+
+pub fn Trim.recommend(self, desired: Ppb) -> Advice {
+  claim is_best_code(self, desired.units, result.code)
+  claim result.needs_new_crystal == is_beyond_range(self, desired.units)
+  claim if desired.units < @lowest * @step.units { result.code == @lowest }
+  claim if desired.units > @highest * @step.units { result.code == @highest }
+
+  // A device that keeps its crystal is left at most half a step off.
+  claim result.needs_new_crystal or 2 * miss(self, desired.units, result.code) <= @step.units
+
+  // If the trim can be turned off, following the advice is never worse than that.
+  claim if @has(0) {
+    miss(self, desired.units, result.code) <= desired.units.abs()
+  }
+
+  if desired < @correction(@lowest) { return Advice { code: @lowest, needs_new_crystal: true } }
+  if desired > @correction(@highest) { return Advice { code: @highest, needs_new_crystal: true } }
+
+  below = desired.units.floor_div(@step.units)
+  twice_the_rest = 2 * desired.units.floor_mod(@step.units)
+  rounds_up = twice_the_rest > @step.units or (twice_the_rest == @step.units and below < 0)
+  Advice { code: if rounds_up { below + 1 } else { below }, needs_new_crystal: false }
+}
+
+// ## The rules, in SPEC.md's terms
+// `desired` is in thousandths of a part per billion.
+
+spec fn miss(trim: Trim, desired: Int, code: Int) -> Int {
+  (code * trim.step.units - desired).abs()
+}
+
+// The code is in range, and every other is further off, or as far off and of greater magnitude.
+pub spec fn is_best_code(trim: Trim, desired: Int, code: Int) -> Bool {
+  trim.lowest <= code <= trim.highest and every other in trim.lowest..=trim.highest {
+    other == code
+      or miss(trim, desired, code) < miss(trim, desired, other)
+      or (miss(trim, desired, code) == miss(trim, desired, other) and code.abs() < other.abs())
+  }
+}
+
+pub spec fn is_beyond_range(trim: Trim, desired: Int) -> Bool {
+  desired < trim.lowest * trim.step.units or desired > trim.highest * trim.step.units
+}
