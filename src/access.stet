@@ -2,7 +2,7 @@
 // functions, and the library adds the site's condition, so a handler can't forget it.
 
 import keys
-import sql
+import sql { Row }
 import server/auth
 import server/http { Staff }
 import server/row_ids
@@ -16,12 +16,22 @@ pub type Role = technician | admin
 // The admin has no row, and no row has this id.
 const admin_id: Str = "0"
 
+data TokenOwner is Row { id: Int }
+
+// The admin's token is a setting. A technician's is stored, as its hash.
 pub fn sign_in(request: http.SignInRequest, admin_token: keys.Key) -> auth.SignIn<Text> {
   proof = auth.verify_key("ADMIN_TOKEN", request.bearer(), admin_token) catch e {
     return auth.key_unavailable(e)
   }
 
-  auth.by_proof_lookup(proof, _ => :found(copy admin_id, Int(Role.admin)))
+  if proof is not none {
+    return auth.by_proof_lookup(proof, _ => :found(copy admin_id, Int(Role.admin)))
+  }
+
+  auth.by_hash(request.bearer(), hash => {
+    owner = Technicians.whole().find_by_token<TokenOwner>("token_hash", hash) else return :unknown
+    :found("{owner.id}", Int(Role.technician))
+  })
 }
 
 // ## Tables
@@ -44,4 +54,21 @@ pub Sites is row_ids.Table {
 
 pub fn sites(admin: Staff<Text>) -> sql.Writable<Sites, sql.Everyone> {
   Sites.whole().for_staff(admin)
+}
+
+pub type Technicians {}
+
+Technicians is tables.OfTenant {
+  Tenant = SiteKind
+  name = "technician"
+  tenant_column = "site_id"
+}
+
+pub Technicians is row_ids.Table {
+  Key = Int
+  fn column() -> row_ids.Column { Technicians.whole().ids_in("id") }
+}
+
+pub fn technicians(admin: Staff<Text>) -> sql.Writable<Technicians, sql.Everyone> {
+  Technicians.whole().for_staff(admin)
 }

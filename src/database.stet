@@ -15,5 +15,16 @@ pub Migrations is db.Schema {
       "create_site",
       "create table site (id bigserial primary key, name text not null unique)",
     ),
+    db.step(
+      "create_technician",
+      """
+        create table technician (
+          id bigserial primary key,
+          site_id bigint not null references site,
+          name text not null,
+          token_hash bytea unique);
+        create index technician_by_site on technician (site_id, id)
+        """,
+    ),
   ]
 }
