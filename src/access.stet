@@ -1,12 +1,17 @@
 // Who is calling, and which rows they may reach. A statement takes each table from one of these
 // functions, and the library adds the site's condition, so a handler can't forget it.
 
+import error
 import keys
 import sql { Row }
+import uuid { Uuid }
 import server/auth
-import server/http { Staff }
+import server/db { Tx }
+import server/http { SignedIn, Staff }
+import server/owned
 import server/row_ids
 import server/tables
+import server/verbs
 
 // ## Callers
 
@@ -34,10 +39,27 @@ pub fn sign_in(request: http.SignInRequest, admin_token: keys.Key) -> auth.SignI
   })
 }
 
+// A handler that takes this runs only for a technician. The site comes from their own row, so a
+// request has no way to name another.
+pub check Technician { pub readonly site: Site }
+
+pub Technician is verbs.Caller<Text> {
+  checks = ["technician"]
+
+  fn admit(take by: SignedIn<Text>, _: (), edit tx: Tx) -> Technician {
+    site = Technicians.tenant_of_row(edit tx, by.owner(), "true")
+      else fail error.forbidden("Only a site's technicians can reach its devices.")
+    Technician { site }
+  }
+}
+
 // ## Tables
 
 pub type SiteKind {}
 pub SiteKind is auth.TenantKind { name = "site" }
+
+// The right to reach one site's rows.
+pub type Site = owned.TenantOf<SiteKind>
 
 pub type Sites {}
 
@@ -64,6 +86,8 @@ Technicians is tables.OfTenant {
   tenant_column = "site_id"
 }
 
+Technicians is tables.Admits { member_column = "id" }
+
 pub Technicians is row_ids.Table {
   Key = Int
   fn column() -> row_ids.Column { Technicians.whole().ids_in("id") }
@@ -72,3 +96,20 @@ pub Technicians is row_ids.Table {
 pub fn technicians(admin: Staff<Text>) -> sql.Writable<Technicians, sql.Everyone> {
   Technicians.whole().for_staff(admin)
 }
+
+pub type Devices {}
+
+Devices is tables.OfTenant {
+  Tenant = SiteKind
+  name = "device"
+  tenant_column = "site_id"
+}
+
+// Ids are random, since a sequence would tell one site how many devices the others add.
+pub Devices is row_ids.Table {
+  Key = Uuid
+  fn column() -> row_ids.Column { Devices.whole().ids_in("id") }
+}
+
+pub fn readable_devices(site: Site) -> sql.Rows<Devices> { Devices.readable(site) }
+pub fn writable_devices(site: Site) -> sql.Writable<Devices> { Devices.writable(site) }

@@ -26,5 +26,20 @@ pub Migrations is db.Schema {
         create index technician_by_site on technician (site_id, id)
         """,
     ),
+    db.step(
+      "create_device",
+      """
+        create table device (
+          id uuid primary key,
+          site_id bigint not null references site,
+          serial text not null,
+          installed_on date not null,
+          visit_interval_days integer not null,
+          trim_step_ppb numeric(13, 3) not null,
+          lowest_code integer not null,
+          highest_code integer not null,
+          unique (site_id, serial))
+        """,
+    ),
   ]
 }

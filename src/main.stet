@@ -10,10 +10,12 @@ import server/db { Db }
 import server/http
 import ./access { Role }
 import ./database
+import ./device_routes
 import ./sites
 
 fn add_routes(edit router: http.Router<Text>) {
   sites.add_routes(edit router)
+  device_routes.add_routes(edit router)
   router.health("/healthz", () => true)
 }
 

@@ -1,6 +1,7 @@
 // These tests run the real server beside an empty database, on a simulated network and clock.
 import json
 import keys { FakeKeys }
+import server/access_test { Customer }
 import server/db { Schema }
 import server/scenarios { TestClient, anonymous, as_user }
 import server/test_db
@@ -32,6 +33,22 @@ fn add_technician(site: Int, name: Str) -> Int {
 fn sign_in(technician: Int) -> TestClient {
   token = admin().post("/technicians/{technician}/token", "").text_at("token")
   with_token("technician {technician}", token)
+}
+
+// Adds a site, and returns its technician.
+fn at_new_site(name: Str) -> TestClient { sign_in(add_technician(add_site(name), name)) }
+
+// A scene begins on 2027-03-01, when this device is 999 days old.
+fn new_device(serial: Str, installed_on: Str = "2024-06-05") -> Text {
+  """
+    \{"serial": "{serial}", "installed_on": "{installed_on}", "visit_interval_days": 900,
+      "trim_step_ppb": 10, "lowest_code": -20, "highest_code": 30}
+    """
+}
+
+// Returns the device's path.
+fn add_device(technician: TestClient, serial: Str) -> Text {
+  "/devices/{technician.post("/devices", new_device(serial)).text_at("id")}"
 }
 
 // ## Sites and technicians
@@ -74,4 +91,76 @@ test "a token works until it's replaced or its technician is removed, and never 
     expect second.get("/sites").status() == 401
     expect admin().post("/technicians/{ann}/token", "").status() == 404
   })
+}
+
+// ## Devices
+
+test "a technician adds, reads and removes a device" {
+  with_server(() => {
+    ann = at_new_site("Oslo")
+    path = add_device(ann, "A-1")
+    expect ann.get(path).text_at("serial") == "A-1"
+    expect ann.get(path).json_at("trim_step_ppb") == "10.000"
+    expect ann.post("/devices", new_device("A-1")).text_at("code") == "serial_taken"
+    expect ann.delete(path).status() == 204
+    expect ann.get(path).status() == 404
+  })
+}
+
+test "a device that can't exist is refused" {
+  with_server(() => {
+    ann = at_new_site("Oslo")
+    for (good, bad) in [
+      (`"trim_step_ppb": 10`, `"trim_step_ppb": 0`),
+      (`"trim_step_ppb": 10`, `"trim_step_ppb": -10`),
+      (`"trim_step_ppb": 10`, `"trim_step_ppb": 10.0001`),
+      (`"trim_step_ppb": 10`, `"trim_step_ppb": 1000000000`),
+      (`"lowest_code": -20`, `"lowest_code": 31`),
+      (`"lowest_code": -20`, `"lowest_code": 0.5`),
+      (`"visit_interval_days": 900`, `"visit_interval_days": 0`),
+      ("2024-06-05", "2027-03-03"),
+      ("2024-06-05", "0000-01-01"),
+      ("A-1", ""),
+    ] {
+      expect ann.post("/devices", new_device("A-1").replace(good, bad)).status() == 400
+    }
+
+    // It's already tomorrow in the east.
+    expect ann.post("/devices", new_device("A-1", installed_on: "2027-03-02")).status() == 201
+  })
+}
+
+test "a device is shared by its site's technicians, and hidden from everyone else" {
+  with_server(() => {
+    oslo = add_site("Oslo")
+    (ann, cy) = (sign_in(add_technician(oslo, "Ann")), sign_in(add_technician(oslo, "Cy")))
+    bo = at_new_site("Lima")
+    path = add_device(ann, "A-1")
+    expect bo.get(path).status() == 404 and bo.delete(path).status() == 404
+    expect bo.post("/devices", new_device("A-1")).status() == 201
+    expect admin().get(path).status() == 403 and anonymous().get(path).status() == 401
+    expect cy.get(path).status() == 200
+  })
+}
+
+// ## Every route
+
+fn set_up_site(name: Str) -> Customer {
+  site = add_site(name)
+  (stays, leaves) = (add_technician(site, name), add_technician(site, "{name} too"))
+  technician = sign_in(stays)
+  for number in 1..=2 { _ = add_device(technician, "{name}-{number}") }
+
+  Customer {
+    people: [technician],
+    staff: [admin()],
+    staff_only: ["/sites/*", "/technicians/*"],
+    leavers: [(sign_in(leaves), admin().new_request("DELETE", "/technicians/{leaves}", ""))],
+  }
+}
+
+// This finds each route by itself, including any that's added later.
+test "each route keeps sites apart" {
+  set_time_limit(5m)
+  access_test.run(with_server, set_up_site)
 }
