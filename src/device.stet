@@ -3,7 +3,7 @@ import json { Json }
 import sql { Row }
 import time { Date }
 import ./aging { Age }
-import ./trim { Code, Step }
+import ./trim { Code, Ppb, Step, Trim }
 
 pub type Serial = Text where 1 <= it.char_count() <= 100
 pub type Interval = Age where it >= 1
@@ -19,7 +19,35 @@ pub data Settings is Json, Row {
   where trim.is_possible(trim_step_ppb, lowest_code, highest_code),
     "must have lowest_code <= highest_code, and neither may correct by over 1,000,000,000 ppb"
 
+pub fn Settings.trim(self) -> Trim {
+  claim result.step == @trim_step_ppb
+  claim result.lowest == @lowest_code and result.highest == @highest_code
+
+  Trim { step: @trim_step_ppb, lowest: @lowest_code, highest: @highest_code }
+}
+
 // `today` is in UTC, and a site to the east may be a day ahead of it.
 pub fn Settings.has_reached(self, age: Age, today: Date) -> Bool {
   age <= time.days_between(@installed_on, today) + 1
+}
+
+pub type Offset = Ppb where -trim.whole <= it <= trim.whole
+
+pub data Measurement is Json, Row {
+  age_days: Age,
+  offset_ppb: Offset,       // Positive if the device runs fast.
+  trim_code: Code? = none,  // The code that was set as it was measured, if any.
+}
+
+pub fn Measurement.has_code_in(self, range: Trim) -> Bool {
+  code = @trim_code else return true
+  range.has(code)
+}
+
+// The crystal's own offset. A fit to trimmed offsets would take each adjustment for aging.
+pub fn Measurement.untrimmed_offset(self, range: Trim) -> Ppb {
+  require @has_code_in(range)
+
+  code = @trim_code else return @offset_ppb
+  @offset_ppb - range.correction(code)
 }

@@ -1,0 +1,83 @@
+// Works out a device's curve, its offset at the next visit, and the code that cancels that.
+import json { Json }
+import sql { Row }
+import time { Date }
+import ./aging { Point }
+import ./device { Measurement, Settings }
+import ./trim { Code, Ppb }
+
+// The optional fields are none until the device has been measured.
+pub data Forecast is Row {
+  measurement_count: Int,
+  last_visit_on: Date? = none,
+  next_visit_on: Date,
+  predicted_for: Date,  // The next visit, or today if that's overdue.
+  initial_offset_ppb: Ppb? = none,
+  aging_rate_ppb: Ppb? = none,
+  predicted_offset_ppb: Ppb? = none,
+  predicted_drift_ppb: Ppb? = none,  // The size of that offset, whichever its sign.
+  recommended_code: Code? = none,
+  headroom: Int? = none,
+  needs_new_crystal: Bool = false,
+}
+
+pub Forecast is Json { writes_null = true }
+
+// It uses no port, so it can't read any measurements but these.
+pub fn of(settings: Settings, measurements: [Measurement], today: Date) -> Forecast uses nothing {
+  claim (result.predicted_offset_ppb is none) == measurements.is_empty()
+  claim follows_trim_rules(settings, result)
+  claim result.predicted_for >= today
+
+  last_age = measurements.map(each => each.age_days).max()
+  next_visit_on = date_at(settings, (last_age else 0) + settings.visit_interval_days)
+  predicted_for = if next_visit_on < today { today } else { next_visit_on }
+
+  range = settings.trim()
+  points = measurements.map(each => Point {
+    age: each.age_days,
+    offset: F64(each.untrimmed_offset(range)),
+  })
+
+  curve = aging.fit(points)
+    else return Forecast { measurement_count: 0, next_visit_on, predicted_for }
+
+  // The code is chosen for the rounded offset, so a technician can check it from what's shown.
+  offset = rounded(curve.offset_at(time.days_between(settings.installed_on, predicted_for)))
+  advice = range.recommend(-offset)
+  Forecast {
+    measurement_count: measurements.size,
+    last_visit_on: last_age.map(age => date_at(settings, age)),
+    next_visit_on,
+    predicted_for,
+    initial_offset_ppb: rounded(curve.initial),
+    aging_rate_ppb: rounded(curve.rate),
+    predicted_offset_ppb: offset,
+    predicted_drift_ppb: offset.abs(),
+    recommended_code: advice.code,
+    headroom: range.headroom(advice.code),
+    needs_new_crystal: advice.needs_new_crystal,
+  }
+}
+
+// The desired correction is the predicted offset with its sign turned.
+spec fn follows_trim_rules(settings: Settings, forecast: Forecast) -> Bool {
+  offset = forecast.predicted_offset_ppb
+    else return forecast.recommended_code is none and not forecast.needs_new_crystal
+  code = forecast.recommended_code else return false
+  headroom = forecast.headroom else return false
+
+  trim.is_best_code(settings.trim(), -offset.units, code)
+    and forecast.needs_new_crystal == trim.is_beyond_range(settings.trim(), -offset.units)
+    and headroom == min(code - settings.lowest_code, settings.highest_code - code)
+}
+
+fn date_at(settings: Settings, age: Int) -> Date {
+  settings.installed_on.plus_days(age) else panic("no device is installed in the far future")
+}
+
+// No fit is steeper than its steepest pair of points, which is 4e9 ppb in a century's last day.
+// That curve stays under 3e15 ppb, and a Ppb holds 9e15.
+fn rounded(ppb: F64) -> Ppb {
+  Ppb.from_float(ppb, :half_even) else panic("the ranges of ages and offsets bound every curve")
+}
