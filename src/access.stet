@@ -9,7 +9,7 @@ import server/auth
 import server/db { Tx }
 import server/http { SignedIn, Staff }
 import server/owned
-import server/row_ids
+import server/row_ids { Id }
 import server/tables
 import server/verbs
 
@@ -113,3 +113,22 @@ pub Devices is row_ids.Table {
 
 pub fn readable_devices(site: Site) -> sql.Rows<Devices> { Devices.readable(site) }
 pub fn writable_devices(site: Site) -> sql.Writable<Devices> { Devices.writable(site) }
+
+pub type Measurements {}
+
+Measurements is tables.OfParent {
+  Parent = Devices
+  name = "measurement"
+  parent_column = "device_id"
+  owner_column = "site_id"
+}
+
+pub Measurements is row_ids.Table {
+  Key = Uuid
+  fn column() -> row_ids.Column { Measurements.whole(Devices.whole()).ids_in("id") }
+}
+
+// This is the only way to measurements, so no statement can mix two devices'.
+pub fn measurements_of(site: Site, device: Id<Devices>) -> sql.Writable<Measurements> {
+  Measurements.under(Devices.as_parents(site)).writable().under_parent(device)
+}

@@ -38,7 +38,36 @@ pub Migrations is db.Schema {
           trim_step_ppb numeric(13, 3) not null,
           lowest_code integer not null,
           highest_code integer not null,
-          unique (site_id, serial))
+          unique (site_id, serial),
+          unique (site_id, id),
+
+          -- Its forecast, which is kept here so that lists can filter and sort by it.
+          measurement_count integer not null,
+          last_visit_on date,
+          next_visit_on date not null,
+          predicted_for date not null,
+          initial_offset_ppb numeric(19, 3),
+          aging_rate_ppb numeric(19, 3),
+          predicted_offset_ppb numeric(19, 3),
+          predicted_drift_ppb numeric(19, 3),
+          recommended_code integer,
+          headroom bigint,
+          needs_new_crystal boolean not null,
+          constraint code_in_range check (recommended_code between lowest_code and highest_code))
+        """,
+    ),
+    db.step(
+      "create_measurement",
+      """
+        create table measurement (
+          id uuid primary key,
+          site_id bigint not null,
+          device_id uuid not null,
+          age_days integer not null,
+          offset_ppb numeric(13, 3) not null,
+          trim_code integer,
+          foreign key (site_id, device_id) references device (site_id, id) on delete cascade);
+        create index measurement_by_device on measurement (site_id, device_id, age_days, id)
         """,
     ),
   ]

@@ -1,16 +1,21 @@
-// The technicians' routes for one device.
-import server/db { Tx }
+// The technicians' routes for one device and its measurements.
+import json { Json }
+import server/db { Page, Tx }
 import server/http { Created }
+import server/owned
 import server/row_ids { Id }
 import server/verbs { Verbs }
-import ./access { Devices, Technician }
-import ./device { Settings }
-import ./fleet { Device }
+import ./access { Devices, Measurements, Technician }
+import ./device { Measurement, Settings }
+import ./fleet { Device, Logged }
 
 pub fn add_routes(edit router: http.Router<Text>) {
   router.change("POST /devices", add_device)
   router.query("GET /devices/:id", show_device)
   router.change("DELETE /devices/:id", remove_device)
+  router.change("POST /devices/:id/measurements", add_measurement)
+  router.query("GET /devices/:id/measurements", list_measurements)
+  router.change("DELETE /devices/:id/measurements/:measurement", remove_measurement)
 }
 
 fn add_device(caller: Technician, edit tx: Tx, settings: Settings) -> Created<Device> {
@@ -23,4 +28,36 @@ fn show_device(caller: Technician, edit tx: Tx, id: Id<Devices>) -> Device {
 
 fn remove_device(caller: Technician, edit tx: Tx, id: Id<Devices>) {
   fleet.remove(edit tx, caller.site, id)
+}
+
+// The device comes back too, since the technician is there to set its trim.
+data Measured is Json { measurement: Logged, device: Device }
+
+fn add_measurement(
+  caller: Technician,
+  edit tx: Tx,
+  id: Id<Devices>,
+  new: Measurement,
+) -> Created<Measured> {
+  (measurement, refitted) = fleet.add_measurement(edit tx, caller.site, id, new)
+  Created(Measured { measurement, device: refitted })
+}
+
+fn list_measurements(
+  caller: Technician,
+  edit tx: Tx,
+  id: Id<Devices>,
+  paging: owned.Wanted<100>,
+) -> Page<Logged> {
+  found = fleet.find(edit tx, caller.site, id)
+  tx.page<Logged>(access.measurements_of(caller.site, found.id), "age_days, id", paging.page())
+}
+
+fn remove_measurement(
+  caller: Technician,
+  edit tx: Tx,
+  id: Id<Devices>,
+  measurement: Id<Measurements>,
+) {
+  fleet.remove_measurement(edit tx, caller.site, id, measurement)
 }

@@ -1,9 +1,10 @@
 // These tests run the real server beside an empty database, on a simulated network and clock.
 import json
 import keys { FakeKeys }
+import tasks
 import server/access_test { Customer }
 import server/db { Schema }
-import server/scenarios { TestClient, anonymous, as_user }
+import server/scenarios { Reply, TestClient, anonymous, as_user }
 import server/test_db
 
 with scenarios
@@ -49,6 +50,11 @@ fn new_device(serial: Str, installed_on: Str = "2024-06-05") -> Text {
 // Returns the device's path.
 fn add_device(technician: TestClient, serial: Str) -> Text {
   "/devices/{technician.post("/devices", new_device(serial)).text_at("id")}"
+}
+
+fn measure(technician: TestClient, path: Str, age_days: Int, offset_ppb: Int) -> Reply {
+  body = json.object().int("age_days", age_days).int("offset_ppb", offset_ppb).finish()
+  technician.post("{path}/measurements", body)
 }
 
 // ## Sites and technicians
@@ -143,13 +149,105 @@ test "a device is shared by its site's technicians, and hidden from everyone els
   })
 }
 
+// ## Measurements
+
+test "the advice follows each measurement that's added or removed" {
+  with_server(() => {
+    ann = at_new_site("Oslo")
+    path = add_device(ann, "A-1")
+    expect ann.get(path).json_at("recommended_code") == "null"
+    expect measure(ann, path, 9, 50).int_at("device.recommended_code") == -5
+
+    second = measure(ann, path, 99, 70).text_at("measurement.id")
+    shown = ann.get(path)
+    expect shown.text_at("last_visit_on") == "2024-09-12"
+    expect shown.text_at("next_visit_on") == "2027-03-01"
+    expect shown.json_at("predicted_offset_ppb") == "90.000"
+    expect shown.int_at("recommended_code") == -9 and shown.int_at("headroom") == 11
+    expect ann.get("{path}/measurements").text_at("items.1.id") == second
+
+    expect ann.delete("{path}/measurements/{second}").status() == 204
+    expect ann.get(path).int_at("recommended_code") == -5
+
+    first = ann.get("{path}/measurements").text_at("items.0.id")
+    expect ann.delete("{path}/measurements/{first}").status() == 204
+    expect ann.get(path).json_at("recommended_code") == "null"
+  })
+}
+
+test "a fit uses only its own device's measurements" {
+  with_server(() => {
+    (ann, bo) = (at_new_site("Oslo"), at_new_site("Lima"))
+    (path, neighbor) = (add_device(ann, "A-1"), add_device(ann, "A-2"))
+    namesake = add_device(bo, "A-1")
+    others = measure(ann, neighbor, 9, 5_000).text_at("measurement.id")
+    _ = measure(bo, namesake, 99, -5_000)
+    expect measure(bo, path, 99, -5_000).status() == 404
+
+    fitted = measure(ann, path, 50, 30)
+    expect fitted.int_at("device.measurement_count") == 1
+    expect fitted.json_at("device.predicted_offset_ppb") == "30.000"
+    expect ann.get("{path}/measurements").int_at("items.size") == 1
+    expect ann.delete("{path}/measurements/{others}").status() == 404
+    expect ann.get(neighbor).json_at("needs_new_crystal") == "true"
+
+    expect ann.delete(neighbor).status() == 204
+    expect test_db.rows("select id from measurement").size == 2
+  })
+}
+
+test "a measurement has to fit its device" {
+  with_server(() => {
+    ann = at_new_site("Oslo")
+    path = add_device(ann, "A-1")
+    expect measure(ann, path, 1_001, 0).text_at("code") == "in_the_future"
+    expect measure(ann, path, -1, 0).status() == 400
+    expect measure(ann, path, 9, 1_000_000_001).status() == 400
+
+    trimmed = `{"age_days": 1000, "offset_ppb": 0.5, "trim_code": 30}`
+    refused = ann.post("{path}/measurements", trimmed.replace("30", "31"))
+    expect refused.text_at("code") == "code_out_of_range"
+
+    added = ann.post("{path}/measurements", trimmed)
+    expect added.json_at("device.predicted_offset_ppb") == "-299.500"
+    expect added.int_at("device.measurement_count") == 1
+  })
+}
+
+test "measurements that are logged at once are all in the fit" {
+  with_server(() => {
+    ann = at_new_site("Oslo")
+    path = add_device(ann, "A-1")
+    statuses =
+      simulate(only: [], () => tasks.map_index(4, i => measure(ann, path, 9, 20 * i).status()))
+    expect statuses == [201, 201, 201, 201]
+    expect ann.get(path).json_at("predicted_offset_ppb") == "30.000"
+  })
+}
+
+test "a retry doesn't log a measurement twice, even if a reply is lost" {
+  with_server(() => {
+    ann = at_new_site("Oslo")
+    (path, retrying) = (add_device(ann, "A-1"), ann.with_header("idempotency-key", "k"))
+    _ = simulate(only: [:lost_reply], () => measure(retrying, path, 9, 50))
+    expect measure(retrying, path, 9, 50).status() == 201
+    expect ann.get(path).int_at("measurement_count") == 1
+    expect ann.get("{path}/measurements").int_at("items.size") == 1
+  })
+}
+
 // ## Every route
 
 fn set_up_site(name: Str) -> Customer {
   site = add_site(name)
   (stays, leaves) = (add_technician(site, name), add_technician(site, "{name} too"))
   technician = sign_in(stays)
-  for number in 1..=2 { _ = add_device(technician, "{name}-{number}") }
+  for number in 1..=2 {
+    path = add_device(technician, "{name}-{number}")
+    for age in [9, 99] { _ = measure(technician, path, age, age) }
+    next = technician.get("{path}/measurements?limit=1").text_at("next")
+    _ = technician.get("{path}/measurements?after={next}")
+  }
 
   Customer {
     people: [technician],
