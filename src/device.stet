@@ -1,4 +1,5 @@
 // What technicians say about a device.
+import error
 import json { Json }
 import sql { Row }
 import time { Date }
@@ -39,7 +40,19 @@ pub data Measurement is Json, Row {
   trim_code: Code? = none,  // The code that was set as it was measured, if any.
 }
 
-pub fn Measurement.has_code_in(self, range: Trim) -> Bool {
+pub table Misfit | code: error.Sentence | reason: error.Sentence {
+  too_old        | "in_the_future"      | "A measurement's age is more than the device has reached."
+  bad_code       | "code_out_of_range"  | "A measurement's trim_code is outside the device's range."
+}
+
+// Says why a device with these settings can't have this measurement.
+pub fn Settings.refusal(self, measurement: Measurement, today: Date) -> Misfit? {
+  if not @has_reached(measurement.age_days, today) { return :too_old }
+  if not measurement.has_code_in(@trim()) { return :bad_code }
+  none
+}
+
+fn Measurement.has_code_in(self, range: Trim) -> Bool {
   code = @trim_code else return true
   range.has(code)
 }

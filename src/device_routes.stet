@@ -12,6 +12,7 @@ import ./fleet { Device, Logged }
 pub fn add_routes(edit router: http.Router<Text>) {
   router.change("POST /devices", add_device)
   router.query("GET /devices/:id", show_device)
+  router.change("PATCH /devices/:id", change_device)
   router.change("DELETE /devices/:id", remove_device)
   router.change("POST /devices/:id/measurements", add_measurement)
   router.query("GET /devices/:id/measurements", list_measurements)
@@ -24,6 +25,15 @@ fn add_device(caller: Technician, edit tx: Tx, settings: Settings) -> Created<De
 
 fn show_device(caller: Technician, edit tx: Tx, id: Id<Devices>) -> Device {
   fleet.find(edit tx, caller.site, id)
+}
+
+fn change_device(
+  caller: Technician,
+  edit tx: Tx,
+  id: Id<Devices>,
+  patch: http.Patch<Settings>,
+) -> Device {
+  fleet.change(edit tx, caller.site, id, patch)
 }
 
 fn remove_device(caller: Technician, edit tx: Tx, id: Id<Devices>) {

@@ -7,6 +7,7 @@ import sql { Row }
 import time
 import uuid
 import server/db { Tx }
+import server/http
 import server/row_ids { Id }
 import ./access { Devices, Measurements, Site }
 import ./device { Measurement, Settings }
@@ -29,21 +30,39 @@ fn lock(edit tx: Tx, site: Site, id: Id<Devices>) -> Device {
 }
 
 pub fn add(edit tx: Tx, site: Site, take settings: Settings) -> Device {
+  id: Id<Devices> = Id(random_id())
+  check_settings(edit tx, site, id, settings)
+  unmeasured = forecast.of(settings, [], today())
+  added = Device { id, settings: Flat(settings), forecast: Flat(unmeasured) }
+  tx.insert(access.writable_devices(site), added)
+  added
+}
+
+pub fn change(edit tx: Tx, site: Site, id: Id<Devices>, patch: http.Patch<Settings>) -> Device {
+  saved = lock(edit tx, site, id)
+  settings = patch.applied_to(saved.settings.value)
+  check_settings(edit tx, site, id, settings)
+  measurements = measurements_of(edit tx, site, id)
+  for measurement in measurements {
+    if settings.refusal(measurement, today()) is some(misfit) {
+      fail error.conflict(misfit.reason, code: misfit.code)
+    }
+  }
+
+  save(edit tx, site, saved, settings, measurements)
+}
+
+fn check_settings(edit tx: Tx, site: Site, id: Id<Devices>, settings: Settings) {
   if not settings.has_reached(0, today()) {
     fail error.bad_request("installed_on is in the future.", code: "in_the_future")
   }
 
-  taken = tx.one<Id<Devices>>(
-    "select id from {access.readable_devices(site)} where serial = {settings.serial}"
-  )
-  if taken is not none {
+  namesake = tx.one<Id<Devices>>("""
+    select id from {access.readable_devices(site)} where serial = {settings.serial} and id <> {id}
+    """)
+  if namesake is not none {
     fail error.conflict("The site already has that serial.", code: "serial_taken")
   }
-
-  unmeasured = forecast.of(settings, [], today())
-  added = Device { id: Id(random_id()), settings: Flat(settings), forecast: Flat(unmeasured) }
-  tx.insert(access.writable_devices(site), added)
-  added
 }
 
 pub fn remove(edit tx: Tx, site: Site, id: Id<Devices>) {
@@ -57,13 +76,8 @@ pub fn add_measurement(
   measurement: Measurement,
 ) -> (Logged, Device) {
   saved = lock(edit tx, site, id)
-  settings = saved.settings.value
-  if not settings.has_reached(measurement.age_days, today()) {
-    fail error.bad_request("The device isn't that old yet.", code: "in_the_future")
-  }
-
-  if not measurement.has_code_in(settings.trim()) {
-    fail error.bad_request("trim_code is outside the device's range.", code: "code_out_of_range")
+  if saved.settings.value.refusal(measurement, today()) is some(misfit) {
+    fail error.bad_request(misfit.reason, code: misfit.code)
   }
 
   if saved.forecast.value.measurement_count >= max_measurements {
@@ -85,19 +99,29 @@ pub fn remove_measurement(edit tx: Tx, site: Site, id: Id<Devices>, measurement:
 }
 
 fn refit(edit tx: Tx, site: Site, saved: Device) -> Device {
-  // Floats added in another order can round another way, so the order is fixed.
-  measurements = tx.all<Measurement>("""
-    select age_days, offset_ppb, trim_code from {access.measurements_of(site, saved.id)}
+  measurements = measurements_of(edit tx, site, saved.id)
+  save(edit tx, site, saved, saved.settings.value, measurements)
+}
+
+// Floats that are added in another order can round another way, so the order is fixed.
+fn measurements_of(edit tx: Tx, site: Site, id: Id<Devices>) -> List<Measurement> {
+  tx.all<Measurement>("""
+    select age_days, offset_ppb, trim_code from {access.measurements_of(site, id)}
     order by age_days, offset_ppb, trim_code
     """)
+}
 
-  refitted = Device {
-    ..saved,
-    forecast: Flat(forecast.of(saved.settings.value, measurements, today())),
-  }
-
-  tx.save(access.writable_devices(site), saved, refitted)
-  refitted
+fn save(
+  edit tx: Tx,
+  site: Site,
+  saved: Device,
+  settings: Settings,
+  measurements: [Measurement],
+) -> Device {
+  fresh = forecast.of(settings, measurements, today())
+  changed = Device { id: saved.id, settings: Flat(settings), forecast: Flat(fresh) }
+  tx.save(access.writable_devices(site), saved, changed)
+  changed
 }
 
 fn today() -> time.Date { time.date(Clock.now()) }

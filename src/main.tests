@@ -236,6 +236,60 @@ test "a retry doesn't log a measurement twice, even if a reply is lost" {
   })
 }
 
+// ## Changing a device
+
+test "the advice follows a change of settings, and the curve doesn't move" {
+  with_server(() => {
+    ann = at_new_site("Oslo")
+    path = add_device(ann, "A-1")
+    for (age, offset) in [(9, 50), (99, 70)] { _ = measure(ann, path, age, offset) }
+
+    expect ann.patch(path, `{"visit_interval_days": 9900}`).int_at("recommended_code") == -11
+    expect ann.patch(path, `{"trim_step_ppb": 20}`).int_at("recommended_code") == -5
+    expect ann.patch(path, `{"lowest_code": -4, "serial": "A-2"}`).status() == 200
+
+    shown = ann.get(path)
+    expect shown.int_at("recommended_code") == -4 and shown.json_at("needs_new_crystal") == "true"
+    expect shown.json_at("aging_rate_ppb") == "8.686" and shown.text_at("serial") == "A-2"
+  })
+}
+
+test "a change is refused if the device or its measurements would no longer make sense" {
+  with_server(() => {
+    ann = at_new_site("Oslo")
+    (path, _) = (add_device(ann, "A-1"), add_device(ann, "A-2"))
+    _ = ann.post("{path}/measurements", `{"age_days": 999, "offset_ppb": 0, "trim_code": 30}`)
+    before = ann.get(path).body
+
+    for (change, status) in [
+      (`{"lowest_code": 31}`, 400),
+      (`{"installed_on": "9999-12-31"}`, 400),
+      (`{"recommended_code": 3}`, 400),
+      (`{"serial": "A-2"}`, 409),
+      (`{"highest_code": 29}`, 409),
+      (`{"installed_on": "2024-06-07"}`, 409),
+    ] {
+      expect ann.patch(path, change).status() == status
+    }
+
+    expect ann.get(path).body == before
+  })
+}
+
+test "a range that's narrowed as a measurement is logged lets just one of them through" {
+  with_server(() => {
+    ann = at_new_site("Oslo")
+    path = add_device(ann, "A-1")
+    trimmed = `{"age_days": 9, "offset_ppb": 0, "trim_code": 30}`
+    statuses = simulate(only: [], () => tasks.map_index(2, i => {
+      if i == 0 { return ann.patch(path, `{"highest_code": 5}`).status() }
+      ann.post("{path}/measurements", trimmed).status()
+    }))
+
+    expect statuses == [200, 400] or statuses == [409, 201]
+  })
+}
+
 // ## Every route
 
 fn set_up_site(name: Str) -> Customer {
