@@ -11,11 +11,13 @@ import server/http
 import ./access { Role }
 import ./database
 import ./device_routes
+import ./search
 import ./sites
 
 fn add_routes(edit router: http.Router<Text>) {
   sites.add_routes(edit router)
   device_routes.add_routes(edit router)
+  search.add_routes(edit router)
   router.health("/healthz", () => true)
 }
 

@@ -290,6 +290,86 @@ test "a range that's narrowed as a measurement is logged lets just one of them t
   })
 }
 
+// ## Searching
+
+// Returns a technician whose site has these devices, beside a site with more of its own.
+//
+//     serial  age  offset  code  headroom
+//     fast     30     180   -18         2
+//     new
+//     slow     10    -250    25         5
+//     steady   20       5     0        20
+//     worn     40     210   -20         0
+fn with_fleet() -> TestClient {
+  (ann, bo) = (at_new_site("Oslo"), at_new_site("Lima"))
+  _ = add_device(ann, "new")
+  for (serial, age, offset) in [
+    ("worn", 40, 210),
+    ("slow", 10, -250),
+    ("fast", 30, 180),
+    ("steady", 20, 5),
+  ] {
+    _ = measure(ann, add_device(ann, serial), age, offset)
+    _ = measure(bo, add_device(bo, "{serial} in Lima"), age, offset)
+  }
+
+  ann
+}
+
+// Returns the serials on every page, and checks each page's total against them.
+fn found(technician: TestClient, filter: Str = "", sort: Str = "") -> Text {
+  var serials = List<Text>(), totals = List<Int>(), after = ""
+  loop {
+    reply =
+      technician.get("/devices?limit=2&filter={filter.percent_encode()}&sort={sort}&after={after}")
+    page = json.parse(reply.body)
+    for item in page.at("items").items() { serials.push(item.at("serial").text()) }
+    totals.push(page.at("total").int())
+    after = page.at("next").opt_text() else break
+  }
+
+  expect totals.all(total => total == serials.size)
+  serials.join(" ")
+}
+
+test "devices sort by drift, last visit or headroom, and the unmeasured come last" {
+  with_server(() => {
+    ann = with_fleet()
+    expect found(ann) == "fast new slow steady worn"
+    expect found(ann, sort: "-predicted_drift_ppb") == "slow worn fast steady new"
+    expect found(ann, sort: "predicted_offset_ppb") == "slow steady fast worn new"
+    expect found(ann, sort: "last_visit_on") == "slow steady fast worn new"
+    expect found(ann, sort: "-last_visit_on") == "worn fast steady slow new"
+    expect found(ann, sort: "headroom") == "worn fast slow steady new"
+    expect found(ann, sort: "-needs_new_crystal") == "worn fast new slow steady"
+    expect found(ann, sort: "-serial") == "worn steady slow new fast"
+  })
+}
+
+test "a filter picks among the site's own devices" {
+  with_server(() => {
+    ann = with_fleet()
+    expect found(ann, "predicted_drift_ppb > 180.5") == "slow worn"
+    expect found(ann, "headroom <= 5 and not needs_new_crystal") == "fast slow"
+    expect found(ann, "last_visit_on < 2024-07-01") == "slow steady"
+    expect found(ann, "last_visit_on = null") == "new"
+    expect found(ann, `serial contains "Lima"`) == ""
+    expect found(ann, "headroom = 0 or true") == "fast new slow steady worn"
+  })
+}
+
+test "a search that makes no sense is refused" {
+  with_server(() => {
+    ann = at_new_site("Oslo")
+    for filter in ["site_id = 2", "headroom <", `headroom = "x"`, "site.any()"] {
+      expect ann.get("/devices?filter={filter.percent_encode()}").status() == 400
+    }
+
+    expect ann.get("/devices?sort=site_id").status() == 400
+    expect ann.get("/devices?after=nonsense").status() == 400
+  })
+}
+
 // ## Every route
 
 fn set_up_site(name: Str) -> Customer {
@@ -303,6 +383,8 @@ fn set_up_site(name: Str) -> Customer {
     _ = technician.get("{path}/measurements?after={next}")
   }
 
+  _ = technician.get("/devices?after={technician.get("/devices?limit=1").text_at("next")}")
+  _ = technician.get("/devices?filter=headroom%3E0&sort=-headroom")
   Customer {
     people: [technician],
     staff: [admin()],

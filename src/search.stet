@@ -1,0 +1,72 @@
+// Lists a site's devices, by a filter and a sort order that the technician writes.
+import filters
+import json { Json }
+import server/db { Tx }
+import server/db_query { column }
+import server/http
+import server/owned
+import server/row
+import server/verbs { Verbs }
+import ./access { Site, Technician }
+import ./fleet { Device }
+
+pub fn add_routes(edit router: http.Router<Text>) { router.query("GET /devices", list_devices) }
+
+pub data Search is http.Query { filter: Text = "", sort: Text = "" }
+
+pub fn Search.query(self, site: Site) -> db_query.Query {
+  filter = if @filter.is_blank() { filters.everything() } else { filters.parse(@filter) }
+
+  // Devices with no value come last in either direction, so they don't hide the worst ones.
+  var sort = filters.parse_sort(@sort)
+  for edit key in sort { key.null_is_smallest = key.descending }
+  sort.push(filters.Sort { path: ["serial"] })
+
+  db_query.build("devices", filter, sort, _ => devices_table(site))
+}
+
+// It has each field of a Device. The rows are only the site's, so it needs no rule of its own.
+fn devices_table(site: Site) -> db_query.Table {
+  db_query.table(
+    access.readable_devices(site),
+    fields: [
+      column("id", :uuid),
+      column("serial", :text),
+      column("installed_on", :date),
+      column("visit_interval_days", :int),
+      column("trim_step_ppb", :decimal),
+      column("lowest_code", :int),
+      column("highest_code", :int),
+      column("measurement_count", :int),
+      column("last_visit_on", :date),
+      column("next_visit_on", :date),
+      column("predicted_for", :date),
+      column("initial_offset_ppb", :decimal),
+      column("aging_rate_ppb", :decimal),
+      column("predicted_offset_ppb", :decimal),
+      column("predicted_drift_ppb", :decimal),
+      column("recommended_code", :int),
+      column("headroom", :int),
+      column("needs_new_crystal", :bool),
+    ],
+    rule: filters.everything(),
+  )
+}
+
+// `total` counts the matches on all pages.
+data Found is Json { items: List<Device>, next: Text?, total: Int }
+
+fn list_devices(
+  caller: Technician,
+  edit tx: Tx,
+  search: Search,
+  paging: owned.Wanted<100>,
+) -> Found {
+  query = search.query(caller.site)
+  page = query.page_in<Device>(edit tx, paging.page())
+  Found {
+    items: page.items,
+    next: page.next,
+    total: row.required(tx.one<Int>(query.select_count())),
+  }
+}
