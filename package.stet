@@ -7,4 +7,5 @@ limits src/main.stet
 
   // One file says which rows a statement can reach. Plain SQL could reach any.
   only src/access may use server/tables
+  only src/nightly may use src/access.all_devices
   nobody may use db.unchecked

@@ -114,6 +114,9 @@ pub Devices is row_ids.Table {
 pub fn readable_devices(site: Site) -> sql.Rows<Devices> { Devices.readable(site) }
 pub fn writable_devices(site: Site) -> sql.Writable<Devices> { Devices.writable(site) }
 
+// This names the table for the nightly job, which is then given each device's own site.
+pub fn all_devices() -> owned.Whole<Devices, SiteKind> { Devices.whole() }
+
 pub type Measurements {}
 
 Measurements is tables.OfParent {

@@ -1,6 +1,7 @@
 // The tables.
 import server/db
 import server/idempotency_sql
+import server/jobs_sql
 
 pub type Migrations {}
 
@@ -68,6 +69,14 @@ pub Migrations is db.Schema {
           trim_code integer,
           foreign key (site_id, device_id) references device (site_id, id) on delete cascade);
         create index measurement_by_device on measurement (site_id, device_id, age_days, id)
+        """,
+    ),
+    jobs_sql.create_calls_table,
+    db.step(
+      "schedule_refits",
+      """
+        alter table device add refit_at timestamptz not null default now();
+        create index device_by_refit on device (refit_at, id)
         """,
     ),
   ]

@@ -29,12 +29,15 @@ fn lock(edit tx: Tx, site: Site, id: Id<Devices>) -> Device {
   error.found(tx.find_for_update<Device>(access.writable_devices(site), id))
 }
 
+data Scheduled is Row { device: Device, refit_at: Moment }
+
 pub fn add(edit tx: Tx, site: Site, take settings: Settings) -> Device {
   id: Id<Devices> = Id(random_id())
   check_settings(edit tx, site, id, settings)
-  unmeasured = forecast.of(settings, [], today())
+  day = today()
+  unmeasured = forecast.of(settings, [], day)
   added = Device { id, settings: Flat(settings), forecast: Flat(unmeasured) }
-  tx.insert(access.writable_devices(site), added)
+  tx.insert(access.writable_devices(site), Scheduled { device: added, refit_at: end_of(day) })
   added
 }
 
@@ -98,6 +101,12 @@ pub fn remove_measurement(edit tx: Tx, site: Site, id: Id<Devices>, measurement:
   _ = refit(edit tx, site, saved)
 }
 
+pub fn refit_for_the_night(edit tx: Tx, site: Site, id: Id<Devices>) {
+  next = end_of(today())
+  _ = refit(edit tx, site, lock(edit tx, site, id))
+  tx.must_change("update {access.writable_devices(site)} set refit_at = {next} where id = {id}")
+}
+
 fn refit(edit tx: Tx, site: Site, saved: Device) -> Device {
   measurements = measurements_of(edit tx, site, saved.id)
   save(edit tx, site, saved, saved.settings.value, measurements)
@@ -125,5 +134,8 @@ fn save(
 }
 
 fn today() -> time.Date { time.date(Clock.now()) }
+
+// A forecast depends on the date, so it's worked out again as soon as that changes.
+fn end_of(day: time.Date) -> Moment { day.start_of_day() + 24h }
 
 fn random_id() -> uuid.Uuid { uuid.v4(Random.bytes(16)) }

@@ -11,6 +11,7 @@ import server/http
 import ./access { Role }
 import ./database
 import ./device_routes
+import ./nightly
 import ./search
 import ./sites
 
@@ -18,6 +19,7 @@ fn add_routes(edit router: http.Router<Text>) {
   sites.add_routes(edit router)
   device_routes.add_routes(edit router)
   search.add_routes(edit router)
+  router.background(nightly.run)
   router.health("/healthz", () => true)
 }
 

@@ -2,9 +2,12 @@
 import json
 import keys { FakeKeys }
 import tasks
+import time
 import server/access_test { Customer }
 import server/db { Schema }
-import server/scenarios { Reply, TestClient, anonymous, as_user }
+import server/scenarios {
+  Reply, TestClient, anonymous, as_user, becomes_true, day, kill, start, wait,
+}
 import server/test_db
 
 with scenarios
@@ -367,6 +370,67 @@ test "a search that makes no sense is refused" {
 
     expect ann.get("/devices?sort=site_id").status() == 400
     expect ann.get("/devices?after=nonsense").status() == 400
+  })
+}
+
+// ## The nightly refit
+
+// Time passes quickest while the server is off.
+fn stay_off_for(time_off: Duration) {
+  kill()
+  wait(time_off)
+  start([])
+}
+
+fn predicted_for(technician: TestClient, path: Str) -> Text {
+  technician.get(path).text_at("predicted_for")
+}
+
+test "every site's devices are refitted each midnight" {
+  with_server(() => {
+    (ann, bo) = (at_new_site("Oslo"), at_new_site("Lima"))
+    (measured, unmeasured) = (add_device(ann, "A-1"), add_device(bo, "B-1"))
+    _ = measure(ann, measured, 9, 50)
+
+    for (before, after) in [("2027-03-01", "2027-03-02"), ("2027-03-02", "2027-03-03")] {
+      stay_off_for(time.date(Clock.now()).start_of_day() + day - 10s - Clock.now())
+      wait(5s)
+      expect predicted_for(ann, measured) == before and predicted_for(bo, unmeasured) == before
+      wait(10s)
+      expect predicted_for(ann, measured) == after and predicted_for(bo, unmeasured) == after
+    }
+  })
+}
+
+test "missed nights are made up, and an overdue device can drift out of range" {
+  with_server(() => {
+    ann = at_new_site("Oslo")
+    path = add_device(ann, "A-1")
+    for (age, offset) in [(9, 95), (99, 145)] { _ = measure(ann, path, age, offset) }
+    expect ann.get(path).int_at("recommended_code") == -19
+
+    stay_off_for(day * 1_000)
+    expect becomes_true(1m, () => ann.get(path).json_at("needs_new_crystal") == "true")
+    expect ann.get(path).json_at("predicted_offset_ppb") == "210.051"
+    expect ann.get(path).int_at("recommended_code") == -20
+  })
+}
+
+test "a refit doesn't undo a measurement that's logged as it runs" {
+  with_server(() => {
+    ann = at_new_site("Oslo")
+    path = add_device(ann, "A-1")
+    _ = measure(ann, path, 9, 50)
+    kill()
+    wait(day)
+    simulate(only: [], () => {
+      start([])
+      expect measure(ann, path, 9, 70).status() == 201
+      wait(2s)
+    })
+
+    expect ann.get(path).json_at("predicted_offset_ppb") == "60.000"
+    expect test_db.rows("select id from device where refit_at <= now()").is_empty()
   })
 }
 
