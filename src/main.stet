@@ -14,11 +14,13 @@ import ./device_routes
 import ./nightly
 import ./search
 import ./sites
+import ./visits
 
 fn add_routes(edit router: http.Router<Text>) {
   sites.add_routes(edit router)
   device_routes.add_routes(edit router)
   search.add_routes(edit router)
+  visits.add_routes(edit router)
   router.background(nightly.run)
   router.health("/healthz", () => true)
 }

@@ -1,4 +1,5 @@
 // These tests run the real server beside an empty database, on a simulated network and clock.
+import csv
 import json
 import keys { FakeKeys }
 import tasks
@@ -373,6 +374,38 @@ test "a search that makes no sense is refused" {
   })
 }
 
+// ## The visit list
+
+fn cells_of(sheet: Reply) -> List<List<Text>> { csv.rows(sheet.body, ',') }
+
+test "the visit list has the site's devices, with the earliest visit first" {
+  with_server(() => {
+    sheet = with_fleet().get("/visits.csv")
+    expect sheet.header("content-disposition").contains("visits.csv")
+    expect cells_of(sheet).map(cells => cells.join(",")) == [
+      "serial,next_visit_on,last_visit_on,predicted_for,predicted_offset_ppb,recommended_code,"
+        + "headroom,needs_new_crystal",
+      "new,2026-11-22,,2027-03-01,,,,false",
+      "slow,2026-12-02,2024-06-15,2027-03-01,-250.000,25,5,false",
+      "steady,2026-12-12,2024-06-25,2027-03-01,5.000,0,20,false",
+      "fast,2026-12-22,2024-07-05,2027-03-01,180.000,-18,2,false",
+      "worn,2027-01-01,2024-07-15,2027-03-01,210.000,-20,0,true",
+    ]
+  })
+}
+
+test "the visit list takes a search, and no serial runs as a formula" {
+  with_server(() => {
+    ann = with_fleet()
+    sheet = ann.get("/visits.csv?filter=headroom%3C3&sort=headroom")
+    expect cells_of(sheet).map(cells => cells[0]) == ["serial", "worn", "fast"]
+    expect ann.get("/visits.csv?sort=site_id").status() == 400
+
+    _ = add_device(ann, "=1+1")
+    expect ann.get("/visits.csv").body.contains("'=1+1")
+  })
+}
+
 // ## The nightly refit
 
 // Time passes quickest while the server is off.
@@ -448,7 +481,10 @@ fn set_up_site(name: Str) -> Customer {
   }
 
   _ = technician.get("/devices?after={technician.get("/devices?limit=1").text_at("next")}")
-  _ = technician.get("/devices?filter=headroom%3E0&sort=-headroom")
+  for list in ["/devices", "/visits.csv"] {
+    _ = technician.get("{list}?filter=headroom%3E0&sort=-headroom")
+  }
+
   Customer {
     people: [technician],
     staff: [admin()],

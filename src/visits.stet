@@ -1,0 +1,40 @@
+// A site's visit list, as a sheet.
+import csv { Csv }
+import sql { Row }
+import time { Date }
+import server/db
+import server/http
+import server/sheets
+import server/verbs { Verbs }
+import ./access { Technician }
+import ./search { Search }
+import ./trim { Ppb }
+
+pub fn add_routes(edit router: http.Router<Text>) { router.read("GET /visits.csv", export_visits) }
+
+data Visit is Csv, Row {
+  serial: Text,
+  next_visit_on: Date,
+  last_visit_on: Date?,
+  predicted_for: Date,
+  predicted_offset_ppb: Ppb?,
+  recommended_code: Int?,
+  headroom: Int?,
+  needs_new_crystal: Bool,
+}
+
+// It takes the same search as the list of devices, but puts the earliest visit first by default.
+fn export_visits(caller: Technician, wanted: Search) -> http.Response {
+  sort = if wanted.sort.is_blank() { "next_visit_on" } else { wanted.sort[..] }
+  query = Search { filter: wanted.filter, sort }.query(caller.site)
+
+  var sheet = csv.Writer.for_people(',')
+  sheet.write_header<Visit>()
+  db.each_batch(query.select<Visit>(), visits => {
+    for visit in visits {
+      sheet.write_record(visit) catch _ { panic("a Visit has the header's columns") }
+    }
+  })
+
+  sheets.download("visits.csv", sheet)
+}
