@@ -1,0 +1,155 @@
+#!/usr/bin/env python3
+"""Runs the built server on a large site, with many technicians writing at once."""
+import csv, io, json, math, os, subprocess, time, urllib.error, urllib.request
+from concurrent.futures import ThreadPoolExecutor
+from contextlib import contextmanager
+
+ADMIN = "the-admin-token-for-tests"
+DEVICES = 100_000
+MAX_MEASUREMENTS = 10_000
+
+
+def send(token, path, body=None):
+    request = urllib.request.Request(
+        os.environ["URL"] + path,
+        data=None if body is None else json.dumps(body).encode(),
+        headers={"authorization": f"Bearer {token}", "content-type": "application/json"},
+    )
+    try:
+        with urllib.request.urlopen(request, timeout=60) as reply:
+            return reply.status, reply.read().decode("utf-8-sig")
+    except urllib.error.HTTPError as refusal:
+        return refusal.code, refusal.read().decode()
+
+
+def call(token, path, body=None):
+    status, text = send(token, path, body)
+    assert status == (200 if body is None else 201), (path, status, text)
+    return json.loads(text)
+
+
+def sql(statement):
+    command = ["psql", os.environ["DATABASE_URL"], "-XAtc", statement]
+    return subprocess.run(command, check=True, capture_output=True, text=True).stdout.strip()
+
+
+def wait_until(condition):
+    deadline = time.monotonic() + 120
+    while not condition():
+        assert time.monotonic() < deadline, "gave up waiting"
+        time.sleep(0.1)
+
+
+def is_up():
+    try:
+        return send(ADMIN, "/healthz")[0] == 200
+    except OSError:
+        return False
+
+
+@contextmanager
+def timed(what):
+    start = time.monotonic()
+    yield
+    print(f"{what}: {time.monotonic() - start:.2f} s", flush=True)
+
+
+def new_technician(site_name):
+    site = call(ADMIN, "/sites", {"name": site_name})["id"]
+    technician = call(ADMIN, f"/sites/{site}/technicians", {"name": "Ann"})["id"]
+    return call(ADMIN, f"/technicians/{technician}/token", {})["token"]
+
+
+def add_device(token, serial):
+    settings = {
+        "serial": serial, "installed_on": "1990-01-01", "visit_interval_days": 20_000,
+        "trim_step_ppb": 10, "lowest_code": -128, "highest_code": 127,
+    }
+    return call(token, "/devices", settings)["id"]
+
+
+def writers_at_once(token):
+    with ThreadPoolExecutor(16) as pool:
+        with timed("400 devices, 16 at a time"):
+            ids = list(pool.map(lambda n: add_device(token, f"busy-{n}"), range(400)))
+
+        def measure(device, offset):
+            call(token, f"/devices/{device}/measurements", {"age_days": 9, "offset_ppb": offset})
+
+        with timed("a measurement of each"):
+            list(pool.map(lambda device: measure(device, 0), ids))
+        with timed("200 measurements of one"):
+            list(pool.map(lambda n: measure(ids[0], n), range(1, 201)))
+
+    device = call(token, f"/devices/{ids[0]}")
+    assert (device["measurement_count"], device["predicted_offset_ppb"]) == (201, 100), device
+
+
+def most_measurements(token):
+    device = add_device(token, "watched")
+    sql(f"""
+        insert into measurement (id, site_id, device_id, age_days, offset_ppb)
+        select gen_random_uuid(), site_id, id, age, 5 + 20 * ln(1 + age)
+        from device, generate_series(1, {MAX_MEASUREMENTS - 1}) age where id = '{device}'""")
+
+    path, last = f"/devices/{device}/measurements", {"age_days": 0, "offset_ppb": 5}
+    with timed(f"a fit of {MAX_MEASUREMENTS} measurements"):
+        fitted = call(token, path, last)["device"]
+    age = MAX_MEASUREMENTS - 1 + 20_000
+    assert abs(fitted["predicted_offset_ppb"] - (5 + 20 * math.log(1 + age))) < 0.001, fitted
+    assert fitted["recommended_code"] == -21, fitted
+
+    status, text = send(token, path, last)
+    assert (status, json.loads(text)["code"]) == (409, "too_many_measurements")
+
+
+def most_devices(token):
+    device = add_device(token, "copied")
+    call(token, f"/devices/{device}/measurements", {"age_days": 9, "offset_ppb": 50})
+    sql(f"""
+        insert into device
+        select (jsonb_populate_record(device, jsonb_build_object(
+          'id', gen_random_uuid(), 'serial', 'copy-' || n, 'predicted_drift_ppb', n,
+          'refit_at', now() + interval '1 day'))).*
+        from device, generate_series(2, {DEVICES}) n where id = '{device}';
+        analyze""")
+
+    with timed(f"a page of {DEVICES} devices"):
+        page = call(token, "/devices?sort=-predicted_drift_ppb&filter=headroom%3E0")
+    assert (page["total"], page["items"][0]["serial"]) == (DEVICES, f"copy-{DEVICES}")
+
+    with timed("their sheet"):
+        status, text = send(token, "/visits.csv")
+    assert status == 200, text
+    assert len({row["serial"] for row in csv.DictReader(io.StringIO(text))}) == DEVICES
+
+
+def night_falls():
+    sql("update device set recommended_code = null, refit_at = now() where serial like 'busy-%'")
+    with timed("a nightly refit of 400 devices"):
+        wait_until(lambda: sql("select count(*) from device where recommended_code is null") == "0")
+
+
+def database_refuses_a_code_out_of_range():
+    try:
+        sql("update device set recommended_code = 128 where serial = 'watched'")
+    except subprocess.CalledProcessError as refusal:
+        assert "code_in_range" in refusal.stderr, refusal.stderr
+    else:
+        raise AssertionError("the code was saved")
+
+
+with open("server.log", "w") as log:
+    server = subprocess.Popen([os.environ["PROGRAM"]], env={**os.environ, "ADMIN_TOKEN": ADMIN}, stderr=log)
+try:
+    wait_until(is_up)
+    oslo, lima = new_technician("Oslo"), new_technician("Lima")
+    writers_at_once(oslo)
+    most_measurements(oslo)
+    most_devices(lima)
+    assert call(oslo, "/devices")["total"] == 401
+    night_falls()
+    database_refuses_a_code_out_of_range()
+finally:
+    server.terminate()
+    server.wait()
