@@ -22,5 +22,25 @@
    its range, and its code is then the nearer end.
 4. A device's curve comes from all of its own measurements, and from no others.
 5. Nobody sees, counts, exports or changes another site's devices.
-6. A recommendation is never out of date: it follows each change to the device or its measurements
-   at once, and is worked out again every night.
+6. A recommendation follows each change to the device or its measurements at once,
+   and is worked out again every night.
+
+## Other rules
+
+- A technician belongs to one site. The admin manages sites and technicians, and can't see devices.
+- A serial is unique within its site. Another site's device gets 404, as if it didn't exist.
+- Offsets and steps have at most three decimal places, and more are refused. The predicted offset is
+  rounded to three places before its code is chosen.
+- An offset, or the correction at either end of a trim, is at most 1,000,000,000 ppb in size. Codes
+  fit in 32 bits with a sign. Ages and intervals are whole days, up to a century.
+- Dates are in UTC. An installation or a measurement may be dated tomorrow, for sites to the east,
+  but no later.
+- A measurement's `trim_code` has to be in its device's range. A change of settings that would put a
+  logged code out of range, or a logged age in the future, gets 409.
+- A changed step counts as a correction, so it also applies to the codes that were logged before.
+- A device may have 10,000 measurements, and several of one age, which all count equally.
+- A device with no measurements has null for its last visit, curve, prediction, code and headroom.
+  Nulls sort last in either direction, and ties go by serial.
+- Deleting a device deletes its measurements. When a crystal is replaced, delete the device and add
+  it again, so that the old crystal's measurements stay out of the new curve.
+- The nightly refit begins at midnight UTC. If no server is running then, it begins when one starts.

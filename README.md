@@ -3,3 +3,83 @@
 An HTTP service on Postgres. Technicians log their devices' frequency offsets, and it fits each
 crystal's aging, predicts the offset at the next visit, and recommends the trim code that best
 cancels it. Each site sees only its own devices.
+
+## Running it
+
+Postgres 14 or later has to be installed. Without `DATABASE_URL`, `with-database` starts one for
+trying things out. In production, set `DATABASE_URL` and run the program itself. It listens on `HOST`
+and `PORT`, which are 127.0.0.1 and 8080 by default.
+
+    stet build
+    export ADMIN_TOKEN=$(openssl rand -hex 16)
+    sh kit/bin/with-database tmp/main &
+
+Once it's listening, the admin adds a site and a technician, who adds a device and measures it:
+
+    api() { token=$1 route=$2; shift 2; curl -s "127.0.0.1:8080$route" -H "Authorization: Bearer $token" "$@"; }
+    field() { python3 -c "import json, sys; print(json.load(sys.stdin)['$1'])"; }
+
+    api $ADMIN_TOKEN /sites --json '{"name": "Oslo"}'
+    api $ADMIN_TOKEN /sites/1/technicians --json '{"name": "Ann"}'
+    ann=$(api $ADMIN_TOKEN /technicians/1/token -X POST | field token)
+
+    id=$(api $ann /devices --json '{"serial": "A-1", "installed_on": "2026-06-01", "visit_interval_days": 900,
+      "trim_step_ppb": 10, "lowest_code": -128, "highest_code": 127}' | field id)
+    api $ann /devices/$id/measurements --json '{"age_days": 9, "offset_ppb": 50}'
+    api $ann /devices/$id/measurements --json '{"age_days": 99, "offset_ppb": 70}'
+
+    api $ann /devices -G --data-urlencode 'filter=predicted_drift_ppb > 50 and headroom < 200' -d sort=headroom
+    api $ann /visits.csv
+
+At its next visit, 999 days old, that device is predicted to run 90 ppb fast, so its code is -9.
+
+## Routes
+
+| Caller | Route | |
+|-|-|-|
+| Admin | `POST`, `GET /sites` | Takes a `name` |
+| | `POST`, `GET /sites/:id/technicians` | Takes a `name` |
+| | `POST /technicians/:id/token` | A new token, which ends the last one |
+| | `DELETE /technicians/:id` | |
+| Technician | `POST /devices` | Takes the six settings in the example |
+| | `GET`, `PATCH`, `DELETE /devices/:id` | A patch may have any of the settings |
+| | `POST`, `GET /devices/:id/measurements` | Takes `age_days`, `offset_ppb`, and the `trim_code` if one was set |
+| | `DELETE /devices/:id/measurements/:measurement` | |
+| | `GET /devices?filter=&sort=` | The matches, and their `total` |
+| | `GET /visits.csv?filter=&sort=` | All of the matches as a sheet, by default with the earliest visit first |
+| Anyone | `GET /healthz` | |
+
+A list has up to `limit` (100) `items`, and a `next` to send as `after` if there are more. A write
+that's sent again with the same `Idempotency-Key` header is only made once, unless it's for a token.
+
+A device has its `id`, its settings, and the fields below. A filter or a sort order can name any of
+them, as in `last_visit_on < 2027-01-01 or needs_new_crystal` and `-predicted_drift_ppb,headroom`.
+
+| Field | |
+|-|-|
+| `measurement_count`, `last_visit_on` | The last visit is the day of the measurement with the greatest age |
+| `next_visit_on`, `predicted_for` | When the next visit is due, and that day or today, whichever is later |
+| `initial_offset_ppb`, `aging_rate_ppb` | The least-squares curve: offset = initial + rate × ln(1 + age in days) |
+| `predicted_offset_ppb`, `predicted_drift_ppb` | The untrimmed offset on `predicted_for`, and its size without the sign |
+| `recommended_code` | The code for which code × step comes nearest to cancelling that offset |
+| `headroom` | How many codes lie beyond that one, up to the nearer end of the range |
+| `needs_new_crystal` | Whether cancelling the offset takes more than the range has |
+
+## What's proved, and what's tested
+
+**Proved,** of every forecast that's worked out, for the offset that it predicts:
+- A measured device gets a code between its lowest and highest. No other code in that range cancels
+  the offset better, and a tie goes to the smaller magnitude.
+- It's marked as needing a new crystal exactly when the correction is beyond the range, and its code
+  is then the nearer end. Otherwise the code leaves it at most half a step off.
+- If the range has code 0, the recommended code is never worse than that.
+- Its headroom is the distance to the nearer end, and its prediction is never for a past day.
+
+**Checked at run time:** the ranges of all inputs, and by the database, that a saved code is within
+its device's range.
+
+**Only tested:** the fit and the predicted offset, which use floating point; that a fit gets just its
+own device's measurements; that the forecast is saved and shown as it was worked out, even when
+several technicians write at once; that sites are kept apart on every route; searches, pages and the
+sheet; and the nightly refit. test/large_site.py runs the built server with 100,000 devices at one
+site and 10,000 measurements of one device.
