@@ -28,6 +28,17 @@ pub fn of(settings: Settings, measurements: [Measurement], today: Date) -> Forec
   claim (result.predicted_offset_ppb is none) == measurements.is_empty()
   claim follows_trim_rules(settings, result)
   claim result.predicted_for >= today
+  claim result.measurement_count == measurements.size
+  claim follows_visit_rules(settings, measurements, today, result)
+
+  // The drift is the offset's size, so a slow crystal ranks with one that's as fast.
+  claim match result.predicted_offset_ppb {
+    some(offset) => result.predicted_drift_ppb is some(drift) and drift.units == offset.units.abs()
+    none => result.predicted_drift_ppb is none
+  }
+
+  // The next visit is always after the last one, and after every measurement.
+  claim every each in measurements { each.age_days < age_on(settings, result.next_visit_on) }
 
   last_age = measurements.map(each => each.age_days).max()
   next_visit_on = date_at(settings, (last_age else 0) + settings.visit_interval_days)
@@ -63,7 +74,9 @@ pub fn of(settings: Settings, measurements: [Measurement], today: Date) -> Forec
 // The desired correction is the predicted offset with its sign turned.
 spec fn follows_trim_rules(settings: Settings, forecast: Forecast) -> Bool {
   offset = forecast.predicted_offset_ppb
-    else return forecast.recommended_code is none and not forecast.needs_new_crystal
+    else return forecast.recommended_code is none
+      and forecast.headroom is none
+      and not forecast.needs_new_crystal
   code = forecast.recommended_code else return false
   headroom = forecast.headroom else return false
 
@@ -72,7 +85,34 @@ spec fn follows_trim_rules(settings: Settings, forecast: Forecast) -> Bool {
     and headroom == min(code - settings.lowest_code, settings.highest_code - code)
 }
 
+// The last visit is the day of the oldest age that was measured. The next is an interval after it,
+// or after the installation, and the prediction is for that day unless it has passed.
+spec fn follows_visit_rules(
+  settings: Settings,
+  measurements: [Measurement],
+  today: Date,
+  forecast: Forecast,
+) -> Bool {
+  is_last = match forecast.last_visit_on {
+    some(day) => (any each in measurements { each.age_days == age_on(settings, day) })
+      and every each in measurements { each.age_days <= age_on(settings, day) }
+    none => measurements.is_empty()
+  }
+
+  since = forecast.last_visit_on else settings.installed_on
+  is_overdue = time.days_between(forecast.next_visit_on, today) > 0
+  is_last
+    and time.days_between(since, forecast.next_visit_on) == settings.visit_interval_days
+    and forecast.predicted_for == if is_overdue { today } else { forecast.next_visit_on }
+}
+
+spec fn age_on(settings: Settings, day: Date) -> Int {
+  time.days_between(settings.installed_on, day)
+}
+
 fn date_at(settings: Settings, age: Int) -> Date {
+  claim age_on(settings, result) == age
+
   settings.installed_on.plus_days(age) else panic("no device is installed in the far future")
 }
 
