@@ -61,6 +61,22 @@ fn Measurement.has_code_in(self, range: Trim) -> Bool {
 pub fn Measurement.untrimmed_offset(self, range: Trim) -> Ppb {
   require @has_code_in(range)
 
+  // What was measured is the crystal's own offset plus the correction that was set.
+  claim result.units + (@trim_code else 0) * range.step.units == @offset_ppb.units
+
   code = @trim_code else return @offset_ppb
   @offset_ppb - range.correction(code)
+}
+
+// A technician sets the recommended code on a crystal that holds still, and measures it again. What
+// they see is within half a step of zero, and logging it shows the same crystal, so the advice
+// can't run away from one visit to the next.
+pub proof fn following_advice_is_stable(range: Trim, own_offset: Offset, again: Measurement) {
+  spec advice = range.recommend(-own_offset)
+
+  require again.trim_code == some(advice.code)
+  require again.offset_ppb == own_offset + range.correction(advice.code)
+
+  claim again.untrimmed_offset(range) == own_offset
+  claim advice.needs_new_crystal or 2 * again.offset_ppb.units.abs() <= range.step.units
 }

@@ -40,6 +40,24 @@ pub fn of(settings: Settings, measurements: [Measurement], today: Date) -> Forec
   // The next visit is always after the last one, and after every measurement.
   claim every each in measurements { each.age_days < age_on(settings, result.next_visit_on) }
 
+  // The curve is fitted to these measurements, each once and with its trim taken out.
+  claim before aging.fit(points) {
+    points.size == measurements.size and every i in 0..points.size {
+      points[i].age == measurements[i].age_days
+        and identical(points[i].offset, F64(measurements[i].untrimmed_offset(settings.trim())))
+    }
+  }
+
+  // What's shown is that curve, and its value at the device's age on the day of the prediction.
+  claim if not measurements.is_empty() {
+    last aging.fit returned some(curve)
+      and result.initial_offset_ppb == some(rounded(curve.initial))
+      and result.aging_rate_ppb == some(rounded(curve.rate))
+      and result.predicted_offset_ppb == some(
+        rounded(curve.offset_at(time.days_between(settings.installed_on, result.predicted_for)))
+      )
+  }
+
   last_age = measurements.map(each => each.age_days).max()
   next_visit_on = date_at(settings, (last_age else 0) + settings.visit_interval_days)
   predicted_for = if next_visit_on < today { today } else { next_visit_on }

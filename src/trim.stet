@@ -22,6 +22,7 @@ pub fn Trim.has(self, code: Int) -> Bool { @lowest <= code <= @highest }
 
 pub fn Trim.correction(self, code: Code) -> Ppb {
   require @has(code)
+  claim result.units == code * @step.units
   claim -whole <= result <= whole
 
   Ppb.units(@step.units * code)
