@@ -47,12 +47,17 @@ pub table Misfit | code: error.Sentence | reason: error.Sentence {
 
 // Says why a device with these settings can't have this measurement.
 pub fn Settings.refusal(self, measurement: Measurement, today: Date) -> Misfit? {
+  // It's accepted just if it was taken by tomorrow, with a code that the device has.
+  claim (result is none)
+    == (measurement.age_days - time.days_between(@installed_on, today) <= 1
+      and if measurement.trim_code is some(code) { @lowest_code <= code <= @highest_code })
+
   if not @has_reached(measurement.age_days, today) { return :too_old }
   if not measurement.has_code_in(@trim()) { return :bad_code }
   none
 }
 
-fn Measurement.has_code_in(self, range: Trim) -> Bool {
+pub fn Measurement.has_code_in(self, range: Trim) -> Bool {
   code = @trim_code else return true
   range.has(code)
 }

@@ -25,6 +25,11 @@ pub Forecast is Json { writes_null = true }
 
 // It uses no port, so it can't read any measurements but these.
 pub fn of(settings: Settings, measurements: [Measurement], today: Date) -> Forecast uses nothing {
+  require measurements.all(each => each.has_code_in(settings.trim()))
+
+  // Nothing else can stop a refit. The tests try the bound that `rounded` relies on.
+  claim never panics except [date_at, rounded]
+
   claim (result.predicted_offset_ppb is none) == measurements.is_empty()
   claim follows_trim_rules(settings, result)
   claim result.predicted_for >= today

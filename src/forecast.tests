@@ -62,16 +62,61 @@ test "a crystal that will drift out of range is marked before it does" {
 }
 
 test "the steepest curve that can be entered fits" {
-  widest = Settings { ..clock, trim_step_ppb: trim.whole, lowest_code: -1, highest_code: 1 }
-  steepest = [
-    measured(36_524, -trim.whole, trim_code: 1),
-    measured(36_525, trim.whole, trim_code: -1),
-  ]
-  expect of(widest, steepest, Date { year: 9999, month: 12, day: 31 }).needs_new_crystal
+  expect of(widest, [extreme(36_524, false), extreme(36_525, true)], last_day).needs_new_crystal
 }
 
 test "any measurements give advice" (readings: List<(Age, Offset)>, interval: Interval, age: Age) {
   measurements = readings.map(((at, offset)) => measured(at, offset))
   forecast = of(Settings { ..clock, visit_interval_days: interval }, measurements, day(age))
   expect (forecast.recommended_code is none) == readings.is_empty()
+}
+
+// ## The bound that `rounded` relies on
+
+const widest = Settings {
+  ..clock,
+  installed_on: Date { year: 1, month: 1, day: 1 },
+  trim_step_ppb: trim.whole,
+  lowest_code: -1,
+  highest_code: 1,
+}
+
+const last_day = Date { year: 9999, month: 12, day: 31 }
+
+// With the trim pulling the other way, the crystal's own offset is 2e9 ppb.
+fn extreme(age: Age, is_fast: Bool) -> Measurement {
+  if is_fast { measured(age, trim.whole, -1) } else { measured(age, -trim.whole, 1) }
+}
+
+// A curve is furthest out at age 0 or on the last day that there is.
+fn stays_in_bounds(measurements: [Measurement]) -> Bool {
+  far = of(widest, measurements, last_day)
+  [far.initial_offset_ppb, far.aging_rate_ppb, far.predicted_offset_ppb].all(
+    value => value is some(ppb) and ppb.abs() < 3_000_000_000_000_000
+  )
+}
+
+test "the greatest jump on any one day stays in bounds" {
+  for age in 0..36_525 {
+    expect stays_in_bounds([extreme(age, false), extreme(age + 1, true)])
+  }
+}
+
+test "the most measurements stay in bounds, however they're split between the last two days" {
+  (earlier, is_rising) = (each(1, 5_000, 9_999), each(false, true))
+  expect stays_in_bounds(List.filled_by(10_000, at => {
+    if at < earlier { extreme(36_524, not is_rising) } else { extreme(36_525, is_rising) }
+  }))
+}
+
+type LastDays = Age where it >= 36_522
+
+test "extreme offsets stay in bounds" (late: List<(LastDays, Bool)>, others: List<(Age, Bool)>) {
+  crowded = late.map(((age, is_fast)) => extreme(age, is_fast))
+  for measurements in [
+    copy crowded,
+    crowded + others.map(((age, is_fast)) => extreme(age, is_fast)),
+  ] {
+    expect measurements.is_empty() or stays_in_bounds(measurements)
+  }
 }
