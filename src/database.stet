@@ -79,5 +79,59 @@ pub Migrations is db.Schema {
         create index device_by_refit on device (refit_at, id)
         """,
     ),
+
+    // These state the trim's rules again, so that no route, job or hand-written update can save
+    // advice that disagrees with the row's own settings and offset.
+    db.step(
+      "check_forecasts",
+      """
+        alter table device
+          -- A check passes on a null, so the others rely on this one.
+          add constraint forecast_is_whole check (
+            num_nulls(last_visit_on, initial_offset_ppb, aging_rate_ppb, predicted_offset_ppb,
+              predicted_drift_ppb, recommended_code, headroom)
+            = case when measurement_count = 0 then 7 else 0 end) not valid,
+
+          -- The miss grows on each side of the best code, so it's enough to beat both neighbors.
+          add constraint code_is_nearest check (
+            (recommended_code = lowest_code
+              or (abs(predicted_offset_ppb + recommended_code * trim_step_ppb),
+                  abs(recommended_code::bigint))
+               < (abs(predicted_offset_ppb + (recommended_code::bigint - 1) * trim_step_ppb),
+                  abs(recommended_code::bigint - 1)))
+            and (recommended_code = highest_code
+              or (abs(predicted_offset_ppb + recommended_code * trim_step_ppb),
+                  abs(recommended_code::bigint))
+               < (abs(predicted_offset_ppb + (recommended_code::bigint + 1) * trim_step_ppb),
+                  abs(recommended_code::bigint + 1)))) not valid,
+
+          add constraint mark_is_beyond_range check (
+            needs_new_crystal = coalesce(
+              -predicted_offset_ppb
+                not between lowest_code * trim_step_ppb and highest_code * trim_step_ppb,
+              false)) not valid,
+          add constraint headroom_is_to_nearer_end check (
+            headroom = least(
+              recommended_code::bigint - lowest_code,
+              highest_code::bigint - recommended_code)) not valid,
+          add constraint drift_is_size_of_offset check (
+            predicted_drift_ppb = abs(predicted_offset_ppb)) not valid,
+          add constraint visit_follows_interval check (
+            next_visit_on = coalesce(last_visit_on, installed_on) + visit_interval_days
+            and predicted_for >= next_visit_on) not valid
+        """,
+    ).ignorable(),
+    db.step(
+      "validate_forecasts",
+      """
+        alter table device
+          validate constraint forecast_is_whole,
+          validate constraint code_is_nearest,
+          validate constraint mark_is_beyond_range,
+          validate constraint headroom_is_to_nearer_end,
+          validate constraint drift_is_size_of_offset,
+          validate constraint visit_follows_interval
+        """,
+    ).ignorable(),
   ]
 }

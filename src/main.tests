@@ -2,6 +2,7 @@
 import csv
 import json
 import keys { FakeKeys }
+import sql
 import tasks
 import time
 import server/access_test { Customer }
@@ -464,6 +465,70 @@ test "a refit doesn't undo a measurement that's logged as it runs" {
 
     expect ann.get(path).json_at("predicted_offset_ppb") == "60.000"
     expect test_db.rows("select id from device where refit_at <= now()").is_empty()
+  })
+}
+
+// ## What the database refuses
+
+// Runs a statement as another program would.
+fn by_hand(statement: sql.Statement) {
+  with db.Pool = db.new_pool(), db.Db = test_db.of_scene() { _ = db.execute(statement) }
+}
+
+fn is_refused_by(rule: Str, statement: sql.Statement) -> Bool {
+  by_hand(statement) catch refusal { return "{refusal.detail()}".contains(rule) }
+  false
+}
+
+test "a forecast that disagrees with its device can't be saved" {
+  with_server(() => {
+    ann = at_new_site("Oslo")
+
+    // Codes -3 and -4 tie, so it has code -3 and a headroom of 17.
+    _ = measure(ann, add_device(ann, "A-1"), 9, 35)
+
+    expect is_refused_by("code_in_range", "update device set recommended_code = 31")
+    expect is_refused_by("code_is_nearest", "update device set recommended_code = -4")
+    expect is_refused_by("code_is_nearest", "update device set recommended_code = -2")
+    expect is_refused_by("code_is_nearest", "update device set trim_step_ppb = 5")
+    expect is_refused_by("code_is_nearest", "update device set predicted_offset_ppb = -35")
+    expect is_refused_by("mark_is_beyond", "update device set needs_new_crystal = true")
+    expect is_refused_by("mark_is_beyond", "update device set lowest_code = -3, headroom = 0")
+    expect is_refused_by("headroom_is", "update device set headroom = 33")
+    expect is_refused_by("headroom_is", "update device set highest_code = 0")
+    expect is_refused_by("drift_is_size", "update device set predicted_drift_ppb = -35")
+    expect is_refused_by("visit_follows", "update device set visit_interval_days = 901")
+    expect is_refused_by("visit_follows", "update device set predicted_for = last_visit_on")
+    expect is_refused_by("forecast_is_whole", "update device set recommended_code = null")
+    expect is_refused_by("forecast_is_whole", "update device set measurement_count = 0")
+  })
+}
+
+test "advice is saved at ties, at the ends of a range, and for the widest codes" {
+  with_server(() => {
+    ann = at_new_site("Oslo")
+    for at, (step, lowest, highest, offset, advice) in [
+      ("10", -20, 30, 5, "0 20 false"),
+      ("10", -20, 30, -5, "0 20 false"),
+      ("10", -20, 30, 200, "-20 0 false"),
+      ("10", -20, 30, 201, "-20 0 true"),
+      ("10", -20, 30, -300, "30 0 false"),
+      ("10", -20, 30, -301, "30 0 true"),
+      ("10", 5, 9, 0, "5 0 true"),
+      ("10", 7, 7, -70, "7 0 false"),
+      ("0.001", -2_147_483_648, 2_147_483_647, 0, "0 2147483647 false"),
+      ("0.001", -2_147_483_648, 2_147_483_647, 1_000_000_000, "-2147483648 0 true"),
+      ("0.001", -2_147_483_648, 2_147_483_647, -1_000_000_000, "2147483647 0 true"),
+    ] {
+      path = add_device(ann, "A-{at}")
+      range = json.object().int("lowest_code", lowest).int("highest_code", highest)
+      expect ann.patch(path, range.raw("trim_step_ppb", step).finish()).status() == 200
+      expect measure(ann, path, 9, offset).status() == 201
+
+      shown = ann.get(path)
+      fields = ["recommended_code", "headroom", "needs_new_crystal"]
+      expect fields.map(field => shown.json_at(field)).join(" ") == advice
+    }
   })
 }
 

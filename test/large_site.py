@@ -109,7 +109,9 @@ def most_devices(token):
     sql(f"""
         insert into device
         select (jsonb_populate_record(device, jsonb_build_object(
-          'id', gen_random_uuid(), 'serial', 'copy-' || n, 'predicted_drift_ppb', n,
+          'id', gen_random_uuid(), 'serial', 'copy-' || n,
+          'predicted_offset_ppb', n / 1000.0, 'predicted_drift_ppb', n / 1000.0,
+          'trim_step_ppb', n / 1000.0, 'recommended_code', -1, 'headroom', 127,
           'refit_at', now() + interval '1 day'))).*
         from device, generate_series(2, {DEVICES}) n where id = '{device}';
         analyze""")
@@ -125,9 +127,9 @@ def most_devices(token):
 
 
 def night_falls():
-    sql("update device set recommended_code = null, refit_at = now() where serial like 'busy-%'")
+    sql("update device set aging_rate_ppb = -1, refit_at = now() where serial like 'busy-%'")
     with timed("a nightly refit of 400 devices"):
-        wait_until(lambda: sql("select count(*) from device where recommended_code is null") == "0")
+        wait_until(lambda: sql("select count(*) from device where aging_rate_ppb = -1") == "0")
 
 
 def database_refuses_a_code_out_of_range():
