@@ -1,5 +1,6 @@
 // The tables.
 import server/db
+import server/db_rules
 import server/idempotency_sql
 import server/jobs_sql
 
@@ -131,6 +132,20 @@ pub Migrations is db.Schema {
           validate constraint headroom_is_to_nearer_end,
           validate constraint drift_is_size_of_offset,
           validate constraint visit_follows_interval
+        """,
+    ).ignorable(),
+
+    // A measurement can't be added or removed without a refit, and no logged code is one that would
+    // make a refit panic. Each subquery costs every write a check, so these share one.
+    db_rules.always(
+      "device_fits_its_measurements",
+      "device",
+      """
+        (select count(*) = device.measurement_count
+            and device.installed_on + max(age_days) is not distinct from device.last_visit_on
+            and coalesce(min(trim_code) >= device.lowest_code, true)
+            and coalesce(max(trim_code) <= device.highest_code, true)
+          from measurement where site_id = device.site_id and device_id = device.id)
         """,
     ).ignorable(),
   ]

@@ -504,6 +504,52 @@ test "a forecast that disagrees with its device can't be saved" {
   })
 }
 
+test "measurements that disagree with their device can't be saved" {
+  with_server(() => {
+    ann = at_new_site("Oslo")
+    (path, _) = (add_device(ann, "A-1"), add_device(ann, "A-2"))
+    _ = ann.post("{path}/measurements", `{"age_days": 9, "offset_ppb": 0, "trim_code": -20}`)
+    _ = ann.post("{path}/measurements", `{"age_days": 99, "offset_ppb": 500, "trim_code": 30}`)
+
+    rule = "device_fits_its_measurements"
+    expect is_refused_by(rule, "delete from measurement where age_days = 9")
+    expect is_refused_by(rule, "update measurement set age_days = 98 where age_days = 99")
+    expect is_refused_by(rule, "update measurement set trim_code = 31 where age_days = 99")
+    expect is_refused_by(rule, "update measurement set trim_code = -21 where age_days = 9")
+    expect is_refused_by(rule, "update device set highest_code = 29 where serial = 'A-1'")
+    expect is_refused_by(rule, "update device set measurement_count = 3 where serial = 'A-1'")
+    expect is_refused_by(rule, "update device set installed_on = '2024-06-04' where serial = 'A-1'")
+    expect is_refused_by(rule, """
+      update measurement set device_id = (select id from device where serial = 'A-2')
+      """)
+    expect is_refused_by(rule, """
+      insert into measurement (id, site_id, device_id, age_days, offset_ppb)
+      select gen_random_uuid(), site_id, id, 9, 0 from device where serial = 'A-2'
+      """)
+  })
+}
+
+// These rows are as the release before the checks saved them.
+const earlier_rows: Sql = """
+  insert into site (name) values ('Oslo');
+  insert into device values
+    ('00000000-0000-4000-8000-000000000001', 1, 'new', '2024-06-05', 900, 10, -20, 30,
+      0, null, '2026-11-22', '2027-02-28', null, null, null, null, null, null, false, '2027-03-01Z'),
+    ('00000000-0000-4000-8000-000000000002', 1, 'worn', '2024-06-05', 900, 10, -20, 30,
+      1, '2024-07-15', '2027-01-01', '2027-02-28', 210, 0, 210, 210, -20, 0, true, '2027-03-01Z');
+  insert into measurement
+  select gen_random_uuid(), site_id, id, 40, 10, -20 from device where serial = 'worn'
+  """
+
+test "a database from before the checks is upgraded, and its devices are refitted" {
+  test_db.run(main, database.Migrations.steps[..8], inserts: [earlier_rows], () => {
+    ann = sign_in(add_technician(1, "Ann"))
+    expect becomes_true(1m, () => found(ann, "predicted_for = 2027-03-01") == "new worn")
+    expect found(ann, "predicted_offset_ppb = 210") == "worn"
+    expect is_refused_by("device_fits_its_measurements", "delete from measurement")
+  })
+}
+
 test "advice is saved at ties, at the ends of a range, and for the widest codes" {
   with_server(() => {
     ann = at_new_site("Oslo")

@@ -9,11 +9,12 @@ DEVICES = 100_000
 MAX_MEASUREMENTS = 10_000
 
 
-def send(token, path, body=None):
+def send(token, path, body=None, method=None):
     request = urllib.request.Request(
         os.environ["URL"] + path,
         data=None if body is None else json.dumps(body).encode(),
         headers={"authorization": f"Bearer {token}", "content-type": "application/json"},
+        method=method,
     )
     try:
         with urllib.request.urlopen(request, timeout=60) as reply:
@@ -90,7 +91,14 @@ def most_measurements(token):
     sql(f"""
         insert into measurement (id, site_id, device_id, age_days, offset_ppb)
         select gen_random_uuid(), site_id, id, age, 5 + 20 * ln(1 + age)
-        from device, generate_series(1, {MAX_MEASUREMENTS - 1}) age where id = '{device}'""")
+        from device, generate_series(1, {MAX_MEASUREMENTS - 1}) age where id = '{device}';
+        update device set measurement_count = {MAX_MEASUREMENTS - 1},
+          last_visit_on = installed_on + {MAX_MEASUREMENTS - 1},
+          next_visit_on = installed_on + {MAX_MEASUREMENTS - 1} + visit_interval_days,
+          predicted_for = installed_on + {MAX_MEASUREMENTS - 1} + visit_interval_days,
+          initial_offset_ppb = 0, aging_rate_ppb = 0, predicted_offset_ppb = 0, predicted_drift_ppb = 0,
+          recommended_code = 0, headroom = 127
+        where id = '{device}'""")
 
     path, last = f"/devices/{device}/measurements", {"age_days": 0, "offset_ppb": 5}
     with timed(f"a fit of {MAX_MEASUREMENTS} measurements"):
@@ -106,7 +114,10 @@ def most_measurements(token):
 def most_devices(token):
     device = add_device(token, "copied")
     call(token, f"/devices/{device}/measurements", {"age_days": 9, "offset_ppb": 50})
+
+    # The copies leave their measurements out, so this load skips the rule that counts those.
     sql(f"""
+        alter table device disable trigger user;
         insert into device
         select (jsonb_populate_record(device, jsonb_build_object(
           'id', gen_random_uuid(), 'serial', 'copy-' || n,
@@ -114,6 +125,7 @@ def most_devices(token):
           'trim_step_ppb', n / 1000.0, 'recommended_code', -1, 'headroom', 127,
           'refit_at', now() + interval '1 day'))).*
         from device, generate_series(2, {DEVICES}) n where id = '{device}';
+        alter table device enable trigger user;
         analyze""")
 
     with timed(f"a page of {DEVICES} devices"):
@@ -141,6 +153,13 @@ def database_refuses_a_code_out_of_range():
         raise AssertionError("the code was saved")
 
 
+def most_measurements_are_deleted(token):
+    device = sql("select id from device where serial = 'watched'")
+    with timed(f"deleting a device with {MAX_MEASUREMENTS} measurements"):
+        assert send(token, f"/devices/{device}", method="DELETE")[0] == 204
+    assert sql(f"select count(*) from measurement where device_id = '{device}'") == "0"
+
+
 with open("server.log", "w") as log:
     server = subprocess.Popen([os.environ["PROGRAM"]], env={**os.environ, "ADMIN_TOKEN": ADMIN}, stderr=log)
 try:
@@ -152,6 +171,7 @@ try:
     assert call(oslo, "/devices")["total"] == 401
     night_falls()
     database_refuses_a_code_out_of_range()
+    most_measurements_are_deleted(oslo)
 finally:
     server.terminate()
     server.wait()
