@@ -2,6 +2,7 @@
 import csv
 import json
 import keys { FakeKeys }
+import sim
 import sql
 import tasks
 import time
@@ -465,6 +466,55 @@ test "a refit doesn't undo a measurement that's logged as it runs" {
 
     expect ann.get(path).json_at("predicted_offset_ppb") == "60.000"
     expect test_db.rows("select id from device where refit_at <= now()").is_empty()
+  })
+}
+
+// No route can do any of these. The first makes a refit fail as it reads, the second makes it
+// panic, and the third has the database refuse what it saves.
+type Damage = unreadable_offset | code_out_of_range | refused_update
+
+// Damages each device whose serial begins with "bad".
+fn Damage.inflict(self) {
+  by_hand("alter table measurement disable trigger user")
+  match self {
+    :unreadable_offset => by_hand("update measurement set offset_ppb = 2e9 where age_days = 7")
+    :code_out_of_range => by_hand("update measurement set trim_code = 31 where age_days = 7")
+    :refused_update => by_hand("""
+      alter table device add constraint damage check (serial not like 'bad%') not valid
+      """)
+  }
+}
+
+fn repair_damage() {
+  by_hand("update measurement set offset_ppb = 50, trim_code = null")
+  by_hand("alter table device drop constraint if exists damage")
+}
+
+test "devices whose refits fail hold up no others, and are refitted once they're repaired" {
+  damage = each(Damage.all)
+
+  // Each of the three is tried again and again, until it's repaired.
+  if damage == :code_out_of_range { sim.allow_panics(100) }
+
+  with_server(() => {
+    (ann, bo) = (at_new_site("Oslo"), at_new_site("Lima"))
+    for number in 1..=3 { _ = measure(ann, add_device(ann, "bad-{number}"), 7, 50) }
+    for technician in [ann, bo] {
+      _ = measure(technician, add_device(technician, "good"), 9, 50)
+    }
+
+    damage.inflict()
+
+    // On the second night, the damaged ones have been due for longest, so they're tried first.
+    for night in ["2027-03-02", "2027-03-03"] {
+      stay_off_for(day)
+      is_fresh = "predicted_for = {night}"
+      expect becomes_true(1m, () => [ann, bo].all(one => found(one, is_fresh) == "good"))
+      expect found(ann, "predicted_for = 2027-03-01") == "bad-1 bad-2 bad-3"
+    }
+
+    repair_damage()
+    expect becomes_true(15m, () => found(ann, "predicted_for < 2027-03-03") == "")
   })
 }
 

@@ -7,6 +7,7 @@ from contextlib import contextmanager
 ADMIN = "the-admin-token-for-tests"
 DEVICES = 100_000
 MAX_MEASUREMENTS = 10_000
+FAILING_REFITS = 3_000
 
 
 def send(token, path, body=None, method=None):
@@ -138,10 +139,18 @@ def most_devices(token):
     assert len({row["serial"] for row in csv.DictReader(io.StringIO(text))}) == DEVICES
 
 
-def night_falls():
+def night_falls(what="a nightly refit of 400 devices"):
     sql("update device set aging_rate_ppb = -1, refit_at = now() where serial like 'busy-%'")
-    with timed("a nightly refit of 400 devices"):
+    with timed(what):
         wait_until(lambda: sql("select count(*) from device where aging_rate_ppb = -1") == "0")
+
+
+def night_falls_behind_failing_refits():
+    # No serial is this long, so these devices can't be read. They come first in the job's order.
+    sql(f"""
+        update device set serial = serial || repeat('!', 100), refit_at = now() - interval '1 day'
+        where serial like 'copy-%' and predicted_drift_ppb <= {FAILING_REFITS} / 1000.0""")
+    night_falls(f"the same, behind {FAILING_REFITS} that fail")
 
 
 def database_refuses_a_code_out_of_range():
@@ -170,6 +179,7 @@ try:
     most_devices(lima)
     assert call(oslo, "/devices")["total"] == 401
     night_falls()
+    night_falls_behind_failing_refits()
     database_refuses_a_code_out_of_range()
     most_measurements_are_deleted(oslo)
 finally:
