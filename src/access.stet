@@ -131,7 +131,15 @@ pub Measurements is row_ids.Table {
   fn column() -> row_ids.Column { Measurements.whole(Devices.whole()).ids_in("id") }
 }
 
-// This is the only way to measurements, so no statement can mix two devices'.
-pub fn measurements_of(site: Site, device: Id<Devices>) -> sql.Writable<Measurements> {
+// These are the only ways to measurements, so no statement can mix two devices'.
+pub fn readable_measurements(site: Site, device: Id<Devices>) -> sql.Rows<Measurements> {
+  measurements_of(site, device).read_only()
+}
+
+pub fn writable_measurements(site: Site, device: Id<Devices>) -> sql.Writable<Measurements> {
+  measurements_of(site, device)
+}
+
+fn measurements_of(site: Site, device: Id<Devices>) -> sql.Writable<Measurements> {
   Measurements.under(Devices.as_parents(site)).writable().under_parent(device)
 }

@@ -60,7 +60,11 @@ fn list_measurements(
   paging: owned.Wanted<100>,
 ) -> Page<Logged> {
   found = fleet.find(edit tx, caller.site, id)
-  tx.page<Logged>(access.measurements_of(caller.site, found.id), "age_days, id", paging.page())
+  tx.page<Logged>(
+    access.readable_measurements(caller.site, found.id),
+    "age_days, id",
+    paging.page(),
+  )
 }
 
 fn remove_measurement(

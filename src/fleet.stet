@@ -32,6 +32,12 @@ fn lock(edit tx: Tx, site: Site, id: Id<Devices>) -> Device {
 data Scheduled is Row { device: Device, refit_at: Moment }
 
 pub fn add(edit tx: Tx, site: Site, take settings: Settings) -> Device {
+  claim before db.Tx.insert<Devices, sql.OneOwner, Scheduled>(_, _, row) {
+    last today returned day
+      and is_forecast_from(row.device, [], day)
+      and row.refit_at == end_of(day)
+  }
+
   id: Id<Devices> = Id(random_id())
   check_settings(edit tx, site, id, settings)
   day = today()
@@ -42,10 +48,18 @@ pub fn add(edit tx: Tx, site: Site, take settings: Settings) -> Device {
 }
 
 pub fn change(edit tx: Tx, site: Site, id: Id<Devices>, patch: http.Patch<Settings>) -> Device {
+  claim before save(_, at, device, settings, measurements) {
+    last lock(_, at, id) returned device
+      and last measurements_of(_, at, device.id) returned measurements
+      and every each in measurements { each.has_code_in(settings.trim()) }
+  }
+
+  claim if succeeds { last save returned result }
+
   saved = lock(edit tx, site, id)
   settings = patch.applied_to(saved.settings.value)
   check_settings(edit tx, site, id, settings)
-  measurements = measurements_of(edit tx, site, id)
+  measurements = measurements_of(edit tx, site, saved.id)
   for measurement in measurements {
     if settings.refusal(measurement, today()) is some(misfit) {
       fail error.conflict(misfit.reason, code: misfit.code)
@@ -78,6 +92,17 @@ pub fn add_measurement(
   id: Id<Devices>,
   measurement: Measurement,
 ) -> (Logged, Device) {
+  claim before access.writable_measurements(at, device) { at == site and device == id }
+  claim if succeeds {
+    last lock(_, site, id) returned device
+      and after db.Tx.insert<Measurements> returned _ { refit(_, site, device) returned _ }
+  }
+
+  claim before db.Tx.insert<Measurements, sql.OneOwner, Logged>(_, _, row) {
+    last lock(_, site, id) returned device
+      and row.measurement.value.has_code_in(device.settings.value.trim())
+  }
+
   saved = lock(edit tx, site, id)
   if saved.settings.value.refusal(measurement, today()) is some(misfit) {
     fail error.bad_request(misfit.reason, code: misfit.code)
@@ -91,31 +116,57 @@ pub fn add_measurement(
   }
 
   logged = Logged { id: Id(random_id()), measurement: Flat(measurement) }
-  tx.insert(access.measurements_of(site, id), logged)
+  tx.insert(access.writable_measurements(site, id), logged)
   (logged, refit(edit tx, site, saved))
 }
 
 pub fn remove_measurement(edit tx: Tx, site: Site, id: Id<Devices>, measurement: Id<Measurements>) {
+  claim before access.writable_measurements(at, device) { at == site and device == id }
+  claim if succeeds {
+    last lock(_, site, id) returned device
+      and after db.Tx.must_change returned _ { refit(_, site, device) returned _ }
+  }
+
   saved = lock(edit tx, site, id)
-  tx.must_change("delete from {access.measurements_of(site, id)} where id = {measurement}")
+  tx.must_change("delete from {access.writable_measurements(site, id)} where id = {measurement}")
   _ = refit(edit tx, site, saved)
 }
 
 pub fn refit_for_the_night(edit tx: Tx, site: Site, id: Id<Devices>) {
+  // Its next refit is only put off once this one has been saved.
+  claim before schedule_refit(_, at, put_off, _) {
+    last lock(_, at, put_off) returned device and refit(_, at, device) returned _
+  }
+
   next = end_of(today())
   _ = refit(edit tx, site, lock(edit tx, site, id))
+  schedule_refit(edit tx, site, id, next)
+}
+
+fn schedule_refit(edit tx: Tx, site: Site, id: Id<Devices>, next: Moment) {
   tx.must_change("update {access.writable_devices(site)} set refit_at = {next} where id = {id}")
 }
 
 fn refit(edit tx: Tx, site: Site, saved: Device) -> Device {
+  claim before save(_, at, device, _, measurements) {
+    last measurements_of(_, at, device.id) returned measurements
+  }
+
+  claim if succeeds {
+    last save(_, site, saved, saved.settings.value, _) returned result
+  }
+
   measurements = measurements_of(edit tx, site, saved.id)
   save(edit tx, site, saved, saved.settings.value, measurements)
 }
 
 // Floats that are added in another order can round another way, so the order is fixed.
 fn measurements_of(edit tx: Tx, site: Site, id: Id<Devices>) -> List<Measurement> {
+  claim before access.readable_measurements(at, device) { at == site and device == id }
+  claim if succeeds { last db.Tx.all<Measurement> returned result }
+
   tx.all<Measurement>("""
-    select age_days, offset_ppb, trim_code from {access.measurements_of(site, id)}
+    select age_days, offset_ppb, trim_code from {access.readable_measurements(site, id)}
     order by age_days, offset_ppb, trim_code
     """)
 }
@@ -127,6 +178,17 @@ fn save(
   settings: Settings,
   measurements: [Measurement],
 ) -> Device {
+  claim before db.Tx.save<Devices, sql.OneOwner, Device>(_, _, _, row) {
+    row.id == saved.id
+      and row.settings.value == settings
+      and last today returned day
+      and is_forecast_from(row, measurements, day)
+  }
+
+  claim if succeeds {
+    db.Tx.save<Devices, sql.OneOwner, Device>(_, _, saved, result) returned _
+  }
+
   fresh = forecast.of(settings, measurements, today())
   changed = Device { id: saved.id, settings: Flat(settings), forecast: Flat(fresh) }
   tx.save(access.writable_devices(site), saved, changed)
@@ -139,3 +201,9 @@ fn today() -> time.Date { time.date(Clock.now()) }
 fn end_of(day: time.Date) -> Moment { day.start_of_day() + 24h }
 
 fn random_id() -> uuid.Uuid { uuid.v4(Random.bytes(16)) }
+
+// ## Terms for the claims
+
+spec fn is_forecast_from(device: Device, measurements: [Measurement], day: time.Date) -> Bool {
+  device.forecast.value == forecast.of(device.settings.value, measurements, day)
+}

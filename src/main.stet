@@ -11,10 +11,29 @@ import server/http
 import ./access { Role }
 import ./database
 import ./device_routes
+import ./fleet
 import ./nightly
 import ./search
 import ./sites
 import ./visits
+
+// Whatever route or job is added, it can only write a device or a measurement through these
+// functions, whose own claims say what they save.
+claim never uses access.writable_devices except [
+  fleet.lock,
+  fleet.add,
+  fleet.save,
+  fleet.remove,
+  fleet.schedule_refit,
+]
+
+claim never uses access.writable_measurements except [
+  fleet.add_measurement,
+  fleet.remove_measurement,
+]
+
+claim never uses fleet.save except [fleet.change, fleet.refit]
+claim never uses fleet.schedule_refit except [fleet.refit_for_the_night]
 
 fn add_routes(edit router: http.Router<Text>) {
   sites.add_routes(edit router)
