@@ -47,6 +47,8 @@ pub Technician is verbs.Caller<Text> {
   checks = ["technician"]
 
   fn admit(take by: SignedIn<Text>, _: (), edit tx: Tx) -> Technician {
+    claim before tables.Admits.tenant_of_row(_, sender) { sender == by.owner() }
+
     site = Technicians.tenant_of_row(edit tx, by.owner(), "true")
       else fail error.forbidden("Only a site's technicians can reach its devices.")
     Technician { site }

@@ -8,6 +8,7 @@ import system
 import server/config
 import server/db { Db }
 import server/http
+import server/tables
 import ./access { Role }
 import ./database
 import ./device_routes
@@ -34,6 +35,9 @@ claim never uses access.writable_measurements except [
 
 claim never uses fleet.save except [fleet.change, fleet.refit]
 claim never uses fleet.schedule_refit except [fleet.refit_for_the_night]
+
+// A request's site is only looked up as its technician is admitted.
+claim never uses tables.Admits.tenant_of_row except [access.Technician.admit]
 
 fn add_routes(edit router: http.Router<Text>) {
   sites.add_routes(edit router)

@@ -7,7 +7,7 @@ import server/http
 import server/owned
 import server/row
 import server/verbs { Verbs }
-import ./access { Site, Technician }
+import ./access { Devices, Site, Technician }
 import ./fleet { Device }
 
 pub fn add_routes(edit router: http.Router<Text>) { router.query("GET /devices", list_devices) }
@@ -15,6 +15,8 @@ pub fn add_routes(edit router: http.Router<Text>) { router.query("GET /devices",
 pub data Search is http.Query { filter: Text = "", sort: Text = "" }
 
 pub fn Search.query(self, site: Site) -> db_query.Query {
+  claim before devices_table(at) { at == site }
+
   filter = if @filter.is_blank() { filters.everything() } else { filters.parse(@filter) }
 
   // Devices with no value come last in either direction, so they don't hide the worst ones.
@@ -27,6 +29,10 @@ pub fn Search.query(self, site: Site) -> db_query.Query {
 
 // It has each field of a Device. The rows are only the site's, so it needs no rule of its own.
 fn devices_table(site: Site) -> db_query.Table {
+  claim before db_query.table<Devices>(rows) {
+    last access.readable_devices(site) returned own and identical(own, rows)
+  }
+
   db_query.table(
     access.readable_devices(site),
     fields: [
@@ -62,6 +68,21 @@ fn list_devices(
   search: Search,
   paging: owned.Wanted<100>,
 ) -> Found {
+  claim before access.readable_devices(site) { site == caller.site }
+
+  // The page and the total both come from the query on that site's rows.
+  claim before db_query.Query.page_in(query) { is_last_query(query) }
+  claim before db_query.Query.select_count(query) { is_last_query(query) }
+  claim before db.Tx.one<Int>(_, sent) {
+    last db_query.Query.select_count returned count and identical(count, sent)
+  }
+
+  claim if succeeds {
+    last db.Tx.one<Int> returned some(result.total)
+      and last db_query.Query.page_in<Device> returned page
+      and page.items == result.items
+  }
+
   query = search.query(caller.site)
   page = query.page_in<Device>(edit tx, paging.page())
   Found {
@@ -69,4 +90,8 @@ fn list_devices(
     next: page.next,
     total: row.required(tx.one<Int>(query.select_count())),
   }
+}
+
+pub spec fn is_last_query(query: db_query.Query) -> Bool {
+  last Search.query returned built and identical(built, query)
 }

@@ -3,6 +3,7 @@ import csv { Csv }
 import sql { Row }
 import time { Date }
 import server/db
+import server/db_query
 import server/http
 import server/sheets
 import server/verbs { Verbs }
@@ -25,6 +26,9 @@ data Visit is Csv, Row {
 
 // It takes the same search as the list of devices, but puts the earliest visit first by default.
 fn export_visits(caller: Technician, wanted: Search) -> http.Response {
+  claim before access.readable_devices(site) { site == caller.site }
+  claim before db_query.Query.select(query) { search.is_last_query(query) }
+
   sort = if wanted.sort.is_blank() { "next_visit_on" } else { wanted.sort[..] }
   query = Search { filter: wanted.filter, sort }.query(caller.site)
 
