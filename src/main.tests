@@ -8,10 +8,12 @@ import tasks
 import time
 import server/access_test { Customer }
 import server/db { Schema }
+import server/request_search
 import server/scenarios {
   Reply, TestClient, anonymous, as_user, becomes_true, day, kill, start, wait,
 }
 import server/test_db
+import server/two_worlds
 
 with scenarios
 
@@ -331,6 +333,7 @@ fn found(technician: TestClient, filter: Str = "", sort: Str = "") -> Text {
     page = json.parse(reply.body)
     for item in page.at("items").items() { serials.push(item.at("serial").text()) }
     totals.push(page.at("total").int())
+    expect serials.size <= page.at("total").int()  // Pages that repeat would never end.
     after = page.at("next").opt_text() else break
   }
 
@@ -658,4 +661,73 @@ fn set_up_site(name: Str) -> Customer {
 test "each route keeps sites apart" {
   set_time_limit(5m)
   access_test.run(with_server, set_up_site)
+}
+
+// This looks for a request that panics, or that the database's checks have to refuse.
+test "no sequence of requests breaks a rule" (seed: request_search.Seed) {
+  set_time_limit(5m)
+  request_search.run(with_server, seed, set_up_site)
+}
+
+// ## What one site can learn of another
+// Each scene is played in two worlds that differ only at Ann's site. Bo then tries every route,
+// with every id and word in the scene, and has to be sent the same bytes in both. That grows fast
+// with the scene, so keep these small.
+
+fn with_key(technician: TestClient) -> TestClient { technician.with_header("idempotency-key", "k") }
+
+const searches: List<Text> = [
+  "/devices?limit=1&sort=-predicted_drift_ppb",
+  "/devices?filter=headroom%3C3%20or%20true",
+  "/visits.csv?filter=headroom%3C3%20or%20true&sort=headroom",
+]
+
+test "a site's replies are the same whether or not another site has a device" {
+  set_time_limit(5m)
+  two_worlds.run(with_server, worlds => {
+    (ann, bo) = (at_new_site("Oslo"), at_new_site("Lima"))
+    own = add_device(bo, "B-1")
+    _ = worlds.secretly(owner: ann, outsiders: [bo, admin()], () => {
+      added = with_key(ann).post("/devices", new_device("A-1"))
+      _ = measure(ann, "/devices/{added.text_at("id")}", 9, 200)
+      added
+    })
+
+    // Bo takes Ann's serial, and then sends her very request under her key, twice.
+    for serial in ["A-1", "B-1"] {
+      expect bo.patch(own, `{"serial": "SERIAL"}`.replace("SERIAL", serial)).status() == 200
+    }
+
+    for _ in 0..2 {
+      expect with_key(bo).post("/devices", new_device("A-1")).status() == 201
+    }
+
+    expect measure(bo, own, 9, 0).status() == 201
+    worlds.also_get(searches)
+  })
+}
+
+test "a site's replies are the same whether another site measures a device or deletes it" {
+  set_time_limit(5m)
+  two_worlds.run(with_server, worlds => {
+    (ann, bo) = (at_new_site("Oslo"), at_new_site("Lima"))
+    (hidden, _) = (add_device(ann, "A-1"), add_device(ann, "B-1"))
+    (own, _) = (add_device(bo, "A-1"), add_device(bo, "B-1"))
+    cursor = ann.get("/devices?limit=1").text_at("next")
+    _ = worlds.secretly_either(
+      owner: ann,
+      outsiders: [bo],
+      () => measure(with_key(ann), hidden, 9, 200),
+      () => with_key(ann).delete(hidden),
+    )
+
+    // Bo has come by the id of Ann's device, her key and one of her cursors.
+    expect measure(with_key(bo), hidden, 9, 200).status() == 404
+    expect measure(with_key(bo), own, 9, 0).status() == 201
+    worlds.also_get(searches + ["/devices?after={cursor}"])
+
+    // The night's refit reads every site's devices.
+    stay_off_for(day)
+    wait(5s)
+  })
 }
