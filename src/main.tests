@@ -367,6 +367,56 @@ test "a filter picks among the site's own devices" {
   })
 }
 
+// A field as it's shown. Numbers are ordered by their value, and the rest by their text.
+data Shown { serial: Text, json: Text, rank: (F64, Text) }
+
+fn Shown.is_null(self) -> Bool { @json == "null" }
+
+// A filter takes a date without its quotes.
+fn Shown.literal(self) -> Text {
+  bare = @json.trim_chars("\"")
+  if time.Date.parse(bare) is none { copy @json } else { copy bare }
+}
+
+fn serials(fields: [Shown]) -> Text { fields.map(field => field.serial).join(" ") }
+
+// The names come from a reply, so this fails for a new field that isn't among the search's columns.
+test "a filter or a sort order can name any field that a device shows" {
+  with_server(() => {
+    ann = with_fleet()
+    other = add_device(ann, "other")
+    _ = ann.patch(other, """
+      \{"installed_on": "2025-01-01", "visit_interval_days": 1000, "trim_step_ppb": 2.5,
+        "lowest_code": -100, "highest_code": 9}
+      """)
+    for (age, offset) in [(9, 50), (99, 70)] { _ = measure(ann, other, age, offset) }
+
+    listed = json.parse(ann.get("/devices").body)
+    for member in listed.at("items").item(0).entries() {
+      name = member.name
+      fields = listed.at("items").list(f: item => Shown {
+        serial: item.at("serial").text(),
+        json: item.at(name).json(),
+        rank: (item.at(name).as_float() else 0.0, item.at(name).json()),
+      })
+
+      // They were listed by serial, and the sort is stable.
+      (nulls, known) =
+        (fields.filter(one => one.is_null()), fields.filter(one => not one.is_null()))
+      rising = known.sorted_by(one => one.rank)
+      falling = known.reversed().sorted_by(one => one.rank).reversed()
+      expect rising[0].json != falling[0].json
+      expect found(ann, sort: name) == serials(rising + nulls)
+      expect found(ann, sort: "-{name}") == serials(falling + nulls)
+      expect found(ann, "{name} = null") == serials(nulls)
+
+      top = falling[0]
+      expect found(ann, "{name} = {top.literal()}")
+        == serials(fields.filter(one => one.json == top.json))
+    }
+  })
+}
+
 test "a search that makes no sense is refused" {
   with_server(() => {
     ann = at_new_site("Oslo")
