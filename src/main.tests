@@ -681,6 +681,150 @@ test "advice is saved at ties, at the ends of a range, and for the widest codes"
   })
 }
 
+// ## A plain model
+// It's written from NOTES.md, and calls none of the server's code.
+
+// Two devices are at one site, and the third is at another.
+type Slot = Int where 0 <= it <= 2
+type Year = Int where 0 <= it <= 2
+type Small = Int where -4 <= it <= 4
+type Positive = Small where it >= 1
+
+type Action =
+  | log(Slot, Year, offset: i8, code: Small?)
+  | unlog_oldest(Slot)
+  | set_trim(Slot, step: Positive, Small, Small)
+  | set_interval(Slot, Positive)
+  | replace_crystal(Slot)
+  | stay_off
+
+type Actions = List<Action> where it.size <= 24
+
+data Reading { id: Text, age: Int, offset: Int, code: Int? }
+
+data Model {
+  path: Text,
+  interval: Int = 900,
+  step: Int = 10,
+  lowest: Int = -20,
+  highest: Int = 30,
+  readings: List<Reading> = [],
+}
+
+fn Model.act(edit self, technician: TestClient, action: Action) {
+  match action {
+    :log(_, year, offset, code) => {
+      age = 1 + 365 * year
+      var body = json.object().int("age_days", age).int("offset_ppb", offset)
+      if code is some(set) { body = body.int("trim_code", set) }
+      reply = technician.post("{@path}/measurements", body.finish())
+      fits = is_within(code, @lowest, @highest)
+      expect reply.status() == if fits { 201 } else { 400 }
+      if fits {
+        @readings.push(Reading { id: reply.text_at("measurement.id"), age, offset, code })
+      }
+    }
+    :unlog_oldest(_) => if not @readings.is_empty() {
+      expect technician.delete("{@path}/measurements/{@readings.remove(0).id}").status() == 204
+    }
+    :set_trim(_, size, one_end, other_end) => {
+      (step, lowest, highest) = (10 * size, min(one_end, other_end), max(one_end, other_end))
+      range = json.object().int("lowest_code", lowest).int("highest_code", highest)
+      status = technician.patch(@path, range.int("trim_step_ppb", step).finish()).status()
+      fits = @readings.all(reading => is_within(reading.code, lowest, highest))
+      expect status == if fits { 200 } else { 409 }
+      if fits { self = Model { ..self, step, lowest, highest } }
+    }
+    :set_interval(_, size) => {
+      @interval = 300 * size
+      body = json.object().int("visit_interval_days", @interval).finish()
+      expect technician.patch(@path, body).status() == 200
+    }
+    :replace_crystal(slot) => {
+      expect technician.delete(@path).status() == 204
+      self = Model { path: add_device(technician, "A-{slot % 2}") }
+    }
+    :stay_off => {}
+  }
+}
+
+fn is_within(code: Int?, lowest: Int, highest: Int) -> Bool {
+  code is not some(set) or lowest <= set <= highest
+}
+
+// The textbook's formula for a least-squares line.
+fn Model.offset_at(self, age: Int) -> F64 {
+  points =
+    @readings.map(one => (F64(one.age + 1).ln(), F64(one.offset - (one.code else 0) * @step)))
+  (n, x, y) = (F64(points.size), points.sum(point => point.0), points.sum(point => point.1))
+  (xx, xy) = (points.sum(point => point.0 * point.0), points.sum(point => point.0 * point.1))
+  is_flat = @readings.all(one => one.age == @readings[0].age)
+  rate = if is_flat { 0.0 } else { (n * xy - x * y) / (n * xx - x * x) }
+  (y - rate * x) / n + rate * F64(age + 1).ln()
+}
+
+fn Model.expect_shown(self, shown: Reply) {
+  installed_on = time.Date { year: 2024, month: 6, day: 5 }
+  last_age = @readings.map(one => one.age).max()
+  due_at = (last_age else 0) + @interval
+  age = max(due_at, time.days_between(installed_on, time.date(Clock.now())))
+  for (field, days) in [
+    ("last_visit_on", last_age),
+    ("next_visit_on", some(due_at)),
+    ("predicted_for", some(age)),
+  ] {
+    expect json.decode<time.Date?>(shown.json_at(field))
+        .map(on => time.days_between(installed_on, on))
+      == days
+  }
+
+  expect shown.int_at("measurement_count") == @readings.size
+  offset = shown.json_at("predicted_offset_ppb").to_float()
+  expect (offset is none) == @readings.is_empty()
+
+  // The code is chosen for the offset as it's shown, which is rounded to three places.
+  ppb = offset else return
+  expect (ppb - @offset_at(age)).abs() < 0.000_501
+  var code = @lowest
+  for other in @lowest..=@highest {
+    if ((ppb + F64(other * @step)).abs(), other.abs())
+        < ((ppb + F64(code * @step)).abs(), code.abs()) {
+      code = other
+    }
+  }
+
+  expect shown.int_at("recommended_code") == code
+  is_in_reach = F64(@lowest * @step) <= -ppb <= F64(@highest * @step)
+  expect shown.json_at("needs_new_crystal") == "{not is_in_reach}"
+}
+
+test "every device agrees with a plain model, whatever is done to it and to the others" (
+  actions: Actions,
+) {
+  set_time_limit(5m)
+  with_server(() => {
+    (ann, bo) = (at_new_site("Oslo"), at_new_site("Lima"))
+    technicians = [copy ann, ann, bo]
+    var models =
+      List.filled_by(3, slot => Model { path: add_device(technicians[slot], "A-{slot % 2}") })
+    for action in actions {
+      match action {
+        :log(slot, ..)
+          | :unlog_oldest(slot)
+          | :set_trim(slot, ..)
+          | :set_interval(slot, _)
+          | :replace_crystal(slot) => models[slot].act(technicians[slot], action)
+        :stay_off => {
+          stay_off_for(day * 200)
+          wait(2s)
+        }
+      }
+
+      for slot, model in models { model.expect_shown(technicians[slot].get(model.path)) }
+    }
+  })
+}
+
 // ## Every route
 
 fn set_up_site(name: Str) -> Customer {
