@@ -700,6 +700,9 @@ type Action =
 
 type Actions = List<Action> where it.size <= 24
 
+// Random actions seldom build up a history, so one device begins with one.
+const first_actions: List<Action> = [:log(0, 0, 10, none), :log(0, 1, 45, -1), :log(0, 2, 30, 1)]
+
 data Reading { id: Text, age: Int, offset: Int, code: Int? }
 
 data Model {
@@ -807,7 +810,7 @@ test "every device agrees with a plain model, whatever is done to it and to the 
     technicians = [copy ann, ann, bo]
     var models =
       List.filled_by(3, slot => Model { path: add_device(technicians[slot], "A-{slot % 2}") })
-    for action in actions {
+    for action in first_actions + actions {
       match action {
         :log(slot, ..)
           | :unlog_oldest(slot)
