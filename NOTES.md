@@ -21,9 +21,11 @@
 3. A device is marked as needing a new crystal exactly when the correction that it needs is beyond
    its range, and its code is then the nearer end.
 4. A device's curve comes from all of its own measurements, and from no others.
-5. Nobody sees, counts, exports or changes another site's devices.
+5. Nobody sees, counts, exports or changes another site's devices, and no reply depends on them.
 6. A recommendation follows each change to the device or its measurements at once,
    and is worked out again every night.
+7. A saved device's code, mark, headroom, drift, count and visit dates agree with its settings, its
+   predicted offset and its measurements, and each logged `trim_code` is in its range.
 
 ## Other rules
 
@@ -44,3 +46,5 @@
 - Deleting a device deletes its measurements. When a crystal is replaced, delete the device and add
   it again, so that the old crystal's measurements stay out of the new curve.
 - The nightly refit begins at midnight UTC. If no server is running then, it begins when one starts.
+- A device whose refit fails keeps its last forecast, is logged, and is tried again until it succeeds.
+  It holds up no others.

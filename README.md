@@ -67,19 +67,51 @@ them, as in `last_visit_on < 2027-01-01 or needs_new_crystal` and `-predicted_dr
 
 ## What's proved, and what's tested
 
-**Proved,** of every forecast that's worked out, for the offset that it predicts:
+**Proved,** of every forecast that's worked out:
 - A measured device gets a code between its lowest and highest. No other code in that range cancels
-  the offset better, and a tie goes to the smaller magnitude.
+  the predicted offset better, and a tie goes to the smaller magnitude.
 - It's marked as needing a new crystal exactly when the correction is beyond the range, and its code
   is then the nearer end. Otherwise the code leaves it at most half a step off.
 - If the range has code 0, the recommended code is never worse than that.
-- Its headroom is the distance to the nearer end, and its prediction is never for a past day.
+- Its headroom is the distance to the nearer end, and its drift is the size of its predicted offset.
+- Its count and last visit are those of its measurements. The next visit is an interval after the
+  last, or after the installation, and the prediction is for that day or today, whichever is later.
+- The fit is given each measurement once, less the correction of its `trim_code`. So setting the
+  recommended code and logging what's then measured doesn't make a steady crystal seem to move.
+- If its logged codes are in range, working it out can only panic on a date past the year 9999, or a
+  curve too large to save.
 
-**Checked at run time:** the ranges of all inputs, and by the database, that a saved code is within
-its device's range.
+These proofs stop at the floating point. That the curve is the least-squares one, its value at an age,
+its rounding, and that it's never too large, are only tested.
 
-**Only tested:** the fit and the predicted offset, which use floating point; that a fit gets just its
-own device's measurements; that the forecast is saved and shown as it was worked out, even when
-several technicians write at once; that sites are kept apart on every route; searches, pages and the
-sheet; and the nightly refit. test/large_site.py runs the built server with 100,000 devices at one
-site and 10,000 measurements of one device.
+**Proved,** of the calls that the server makes:
+- Only src/fleet.stet can get devices or measurements to write, whatever route or job is added.
+- Adding or removing a measurement is followed by a refit of that device. A change of settings saves a
+  new forecast too, and the nightly job doesn't put off a device's next refit until it has saved one.
+- The forecast that's saved is worked out from the settings that are saved with it, and from the
+  measurements that were just fetched for that one device.
+- A measurement is only logged, and settings are only changed, if the logged codes are in range.
+- A page of devices, its total and the sheet are asked of the rows of the caller's site.
+
+These proofs stop at the SQL, since they don't know which rows a statement reaches. That sign-in finds
+the right site, and that src/access.stet's rows are just that site's or that device's, are only tested.
+
+**Checked at run time:** the ranges of all inputs, and by the database, whoever writes to it:
+- A device's code is in range and nearest, with ties as above, and its mark, headroom and drift agree
+  with its settings and predicted offset. It has all of those figures, or no measurements and none.
+- Its next visit is an interval after its last, and its prediction isn't for an earlier day.
+- Its count and last visit agree with its saved measurements, whose codes are all in its range.
+
+The database doesn't check the curve or the predicted offset against the measurements.
+
+**Only tested,** besides what's named above:
+- That nothing which a site is sent depends on another site's devices. Two scenes are each played in
+  two worlds, and every route has to answer alike in both, including totals, order, `next`, refusals,
+  the sheet and a reused `Idempotency-Key`. How long a reply takes isn't compared.
+- That what's shown agrees with a plain model after any series of changes, and that nothing is lost
+  when several technicians write at once.
+- Searches on every field that a device shows, pages, and the sheet's cells.
+- That every device is refitted each midnight, even while others' refits fail.
+
+test/large_site.py runs the built server with 100,000 devices at one site, 10,000 measurements of one
+device, and 3,000 refits that fail.

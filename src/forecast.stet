@@ -27,7 +27,7 @@ pub Forecast is Json { writes_null = true }
 pub fn of(settings: Settings, measurements: [Measurement], today: Date) -> Forecast uses nothing {
   require measurements.all(each => each.has_code_in(settings.trim()))
 
-  // Nothing else can stop a refit. The tests try the bound that `rounded` relies on.
+  // No number overflows. The tests try the bound that `rounded` relies on.
   claim never panics except [date_at, rounded]
 
   claim (result.predicted_offset_ppb is none) == measurements.is_empty()
