@@ -85,7 +85,8 @@ These proofs stop at the floating point. That the curve is the least-squares one
 its rounding, and that it's never too large, are only tested.
 
 **Proved,** of the calls that the server makes:
-- Only src/fleet.stet can get devices or measurements to write, whatever route or job is added.
+- Devices and measurements are only written by the functions that src/main.stet lists, whatever route
+  or job is added.
 - Adding or removing a measurement is followed by a refit of that device. A change of settings saves a
   new forecast too, and the nightly job doesn't put off a device's next refit until it has saved one.
 - The forecast that's saved is worked out from the settings that are saved with it, and from the

@@ -33,6 +33,20 @@ claim never uses access.writable_measurements except [
   fleet.remove_measurement,
 ]
 
+// Nor can it write at all, however it comes by a table, until it's listed here.
+claim never uses Db.write except [
+  fleet.add,
+  fleet.save,
+  fleet.remove,
+  fleet.schedule_refit,
+  fleet.add_measurement,
+  fleet.remove_measurement,
+  sites.add_site,
+  sites.add_technician,
+  sites.remove_technician,
+  sites.replace_token,
+]
+
 claim never uses fleet.save except [fleet.change, fleet.refit]
 claim never uses fleet.schedule_refit except [fleet.refit_for_the_night]
 
