@@ -863,7 +863,7 @@ test "each route keeps sites apart" {
 // This looks for a request that panics, or that the database's checks have to refuse.
 test "no sequence of requests breaks a rule" (seed: request_search.Seed) {
   set_time_limit(5m)
-  request_search.run(with_server, seed, set_up_site)
+  request_search.run(with_server, seed, set_up_site, requests: 300)
 }
 
 // ## What one site can learn of another
