@@ -1,6 +1,6 @@
 #!/usr/bin/env python3
 """Runs the built server on a large site, with many technicians writing at once."""
-import csv, io, json, math, os, subprocess, time, urllib.error, urllib.request
+import csv, http.client, io, json, math, os, subprocess, time, urllib.error, urllib.parse, urllib.request
 from concurrent.futures import ThreadPoolExecutor
 from contextlib import contextmanager
 
@@ -139,6 +139,39 @@ def most_devices(token):
     assert len({row["serial"] for row in csv.DictReader(io.StringIO(text))}) == DEVICES
 
 
+def searches_at_once(token):
+    with timed("16 pages and 16 sheets at once"), ThreadPoolExecutor(32) as pool:
+        statuses = pool.map(lambda path: send(token, path)[0], ["/devices", "/visits.csv"] * 16)
+        assert set(statuses) == {200}
+
+
+def slow_statements():
+    return int(sql("""
+        select count(*) from pg_stat_activity where datname = current_database()
+        and backend_type = 'client backend' and state = 'active' and query_start < now() - interval '0.5 s'"""))
+
+
+def slow_searches_hold_up_no_other_site(token, other, route):
+    # On the large site, this keeps Postgres busy for about 12 s.
+    slow = urllib.parse.quote(" or ".join(f'serial contains "x{n}"' for n in range(490)))
+    device = add_device(other, f"beside {route}")
+    searchers = [http.client.HTTPConnection("127.0.0.1", os.environ["PORT"]) for _ in range(24)]
+    for searcher in searchers:
+        searcher.request("GET", f"{route}?filter={slow}", headers={"authorization": f"Bearer {token}"})
+    wait_until(lambda: slow_statements() > 0)
+
+    start = time.monotonic()
+    call(other, f"/devices/{device}/measurements", {"age_days": 9, "offset_ppb": 50})
+    assert (send(other, "/devices")[0], send(other, "/visits.csv")[0]) == (200, 200)
+    waited = time.monotonic() - start
+    assert waited < 5, f"another site waited {waited:.0f} s behind {route}"
+
+    for searcher in searchers:
+        searcher.close()
+    with timed(f"stopping the slow searches of {route}"):
+        wait_until(lambda: slow_statements() == 0)
+
+
 def night_falls(what="a nightly refit of 400 devices"):
     sql("update device set aging_rate_ppb = -1, refit_at = now() where serial like 'busy-%'")
     with timed(what):
@@ -178,6 +211,9 @@ try:
     most_measurements(oslo)
     most_devices(lima)
     assert call(oslo, "/devices")["total"] == 401
+    searches_at_once(lima)
+    for route in ["/devices", "/visits.csv"]:
+        slow_searches_hold_up_no_other_site(lima, oslo, route)
     night_falls()
     night_falls_behind_failing_refits()
     database_refuses_a_code_out_of_range()
