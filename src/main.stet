@@ -7,7 +7,9 @@ import settings
 import system
 import server/config
 import server/db { Db }
+import server/db_query
 import server/http
+import server/slots
 import server/tables
 import ./access { Role }
 import ./database
@@ -52,6 +54,9 @@ claim never uses fleet.schedule_refit except [fleet.refit_for_the_night]
 
 // A request's site is only looked up as its technician is admitted.
 claim never uses tables.Admits.tenant_of_row except [access.Technician.admit]
+
+// A technician decides how slow a search is, so none is made without waiting for a slot.
+claim before db_query.build inside slots.run_when_free { true }
 
 fn add_routes(edit router: http.Router<Text>) {
   sites.add_routes(edit router)
