@@ -26,6 +26,7 @@
    and is worked out again every night.
 7. A saved device's code, mark, headroom, drift, count and visit dates agree with its settings, its
    predicted offset and its measurements, and each logged `trim_code` is in its range.
+8. One site's searches and sheets, however slow, leave database connections for the other sites.
 
 ## Other rules
 
@@ -43,6 +44,8 @@
 - A device may have 10,000 measurements, and several of one age, which all count equally.
 - A device with no measurements has null for its last visit, curve, prediction, code and headroom.
   Nulls sort last in either direction, and ties go by serial.
+- Each copy of the server runs two of a site's searches or sheets at a time. The others wait their
+  turn, and get 429 after 15 seconds. That suits the default of 16 connections, or a larger `SQL_POOL`.
 - Deleting a device deletes its measurements. When a crystal is replaced, delete the device and add
   it again, so that the old crystal's measurements stay out of the new curve.
 - The nightly refit begins at midnight UTC. If no server is running then, it begins when one starts.

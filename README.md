@@ -93,6 +93,7 @@ its rounding, and that it's never too large, are only tested.
   measurements that were just fetched for that one device.
 - A measurement is only logged, and settings are only changed, if the logged codes are in range.
 - A page of devices, its total and the sheet are asked of the rows of the caller's site.
+- No route builds a search without waiting for a turn. That each site has just two is only tested.
 
 These proofs stop at the SQL, since they don't know which rows a statement reaches. That sign-in finds
 the right site, and that src/access.stet's rows are just that site's or that device's, are only tested.
@@ -115,4 +116,4 @@ The database doesn't check the curve or the predicted offset against the measure
 - That every device is refitted each midnight, even while others' refits fail.
 
 test/large_site.py runs the built server with 100,000 devices at one site, 10,000 measurements of one
-device, and 3,000 refits that fail.
+device, 3,000 refits that fail, and a flood of slow searches while another site works.

@@ -41,7 +41,7 @@ pub fn sign_in(request: http.SignInRequest, admin_token: keys.Key) -> auth.SignI
 
 // A handler that takes this runs only for a technician. The site comes from their own row, so a
 // request has no way to name another.
-pub check Technician { pub readonly site: Site }
+pub check Technician { pub readonly site: Site, account: auth.Owner }
 
 pub Technician is verbs.Caller<Text> {
   checks = ["technician"]
@@ -49,10 +49,20 @@ pub Technician is verbs.Caller<Text> {
   fn admit(take by: SignedIn<Text>, _: (), edit tx: Tx) -> Technician {
     claim before tables.Admits.tenant_of_row(_, sender) { sender == by.owner() }
 
-    site = Technicians.tenant_of_row(edit tx, by.owner(), "true")
-      else fail error.forbidden("Only a site's technicians can reach its devices.")
-    Technician { site }
+    site = Technicians.tenant_of_row(edit tx, by.owner(), "true") else fail not_a_technician()
+    Technician { site, account: by.owner() }
   }
+}
+
+// They may have been removed while their request waited.
+pub fn Technician.check_still_admitted(self) {
+  if db.one<Int>("select id from {Technicians.rows_naming(@account)}") is none {
+    fail not_a_technician()
+  }
+}
+
+fn not_a_technician() -> error.Error {
+  error.forbidden("Only a site's technicians can reach its devices.")
 }
 
 // ## Tables

@@ -567,7 +567,11 @@ test "devices whose refits fail hold up no others, and are refitted once they're
     }
 
     repair_damage()
-    expect becomes_true(15m, () => found(ann, "predicted_for < 2027-03-03") == "")
+
+    // This asks for one page, since a refit between two would change their total.
+    stale = "/devices?filter={"predicted_for < 2027-03-03".percent_encode()}"
+    expect becomes_true(15m, () => ann.get(stale).int_at("total") == 0)
+    expect found(ann, "predicted_for = 2027-03-03") == "bad-1 bad-2 bad-3 good"
   })
 }
 

@@ -1,16 +1,33 @@
 // Lists a site's devices, by a filter and a sort order that the technician writes.
+import error
 import filters
 import json { Json }
-import server/db { Tx }
+import server/db
 import server/db_query { column }
 import server/http
 import server/owned
 import server/row
+import server/slots
 import server/verbs { Verbs }
 import ./access { Devices, Site, Technician }
 import ./fleet { Device }
 
-pub fn add_routes(edit router: http.Router<Text>) { router.query("GET /devices", list_devices) }
+pub fn add_routes(edit router: http.Router<Text>) { router.read("GET /devices", list_devices) }
+
+// The database has 16 connections, and lets a quarter of them be used for sheets.
+const turns_per_site = 2
+
+// This leaves a search half of its request's time.
+const longest_wait = 15s
+
+// A search can keep a connection for many seconds, so a site's searches take turns. The caller
+// mustn't have a transaction open, since that would keep a connection while it waits.
+pub fn in_turn<R>(caller: Technician, run: fn() -> R fails error.Error) -> R {
+  slots.run_when_free("search/{caller.site.id}", () => turns_per_site, longest_wait, () => {
+    caller.check_still_admitted()
+    run()
+  }) else fail error.new(429, "The site's other searches are taking too long.", code: "busy")
+}
 
 pub data Search is http.Query { filter: Text = "", sort: Text = "" }
 
@@ -62,12 +79,7 @@ fn devices_table(site: Site) -> db_query.Table {
 // `total` counts the matches on all pages.
 data Found is Json { items: List<Device>, next: Text?, total: Int }
 
-fn list_devices(
-  caller: Technician,
-  edit tx: Tx,
-  search: Search,
-  paging: owned.Wanted<100>,
-) -> Found {
+fn list_devices(caller: Technician, search: Search, paging: owned.Wanted<100>) -> Found {
   claim before access.readable_devices(site) { site == caller.site }
 
   // The page and the total both come from the query on that site's rows.
@@ -83,13 +95,15 @@ fn list_devices(
       and page.items == result.items
   }
 
-  query = search.query(caller.site)
-  page = query.page_in<Device>(edit tx, paging.page())
-  Found {
-    items: page.items,
-    next: page.next,
-    total: row.required(tx.one<Int>(query.select_count())),
-  }
+  in_turn(caller, () => db.snapshot(tx => {
+    query = search.query(caller.site)
+    page = query.page_in<Device>(edit tx, paging.page())
+    Found {
+      items: page.items,
+      next: page.next,
+      total: row.required(tx.one<Int>(query.select_count())),
+    }
+  }))
 }
 
 pub spec fn is_last_query(query: db_query.Query) -> Bool {

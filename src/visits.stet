@@ -30,15 +30,17 @@ fn export_visits(caller: Technician, wanted: Search) -> http.Response {
   claim before db_query.Query.select(query) { search.is_last_query(query) }
 
   sort = if wanted.sort.is_blank() { "next_visit_on" } else { wanted.sort[..] }
-  query = Search { filter: wanted.filter, sort }.query(caller.site)
+  search.in_turn(caller, () => {
+    query = Search { filter: wanted.filter, sort }.query(caller.site)
 
-  var sheet = csv.Writer.for_people(',')
-  sheet.write_header<Visit>()
-  db.each_batch(query.select<Visit>(), visits => {
-    for visit in visits {
-      sheet.write_record(visit) catch _ { panic("a Visit has the header's columns") }
-    }
+    var sheet = csv.Writer.for_people(',')
+    sheet.write_header<Visit>()
+    db.each_batch(query.select<Visit>(), visits => {
+      for visit in visits {
+        sheet.write_record(visit) catch _ { panic("a Visit has the header's columns") }
+      }
+    })
+
+    sheets.download("visits.csv", sheet)
   })
-
-  sheets.download("visits.csv", sheet)
 }

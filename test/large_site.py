@@ -1,7 +1,7 @@
 #!/usr/bin/env python3
 """Runs the built server on a large site, with many technicians writing at once."""
 import csv, http.client, io, json, math, os, subprocess, time, urllib.error, urllib.parse, urllib.request
-from concurrent.futures import ThreadPoolExecutor
+from concurrent.futures import FIRST_COMPLETED, ThreadPoolExecutor, wait
 from contextlib import contextmanager
 
 ADMIN = "the-admin-token-for-tests"
@@ -172,6 +172,35 @@ def slow_searches_hold_up_no_other_site(token, other, route):
         wait_until(lambda: slow_statements() == 0)
 
 
+@contextmanager
+def devices_locked():
+    command = ["psql", os.environ["DATABASE_URL"], "-XAtq"]
+    with subprocess.Popen(command, stdin=subprocess.PIPE, stdout=subprocess.PIPE, text=True) as psql:
+        print("begin; lock table device; select 'locked';", file=psql.stdin, flush=True)
+        assert psql.stdout.readline() == "locked\n"
+        yield
+
+
+def waiting_searches_are_refused():
+    token = new_technician("Pune")
+    technician = sql("select max(id) from technician")
+    with ThreadPoolExecutor(4) as pool:
+        with devices_locked():
+            # Two take the site's turns, and the third gives up.
+            first = [pool.submit(send, token, "/devices") for _ in range(3)]
+            (refused,), running = wait(first, return_when=FIRST_COMPLETED)
+            status, text = refused.result()
+            assert (status, json.loads(text)["code"]) == (429, "busy")
+
+            # These two are admitted, and their technician is removed as they wait.
+            waiting = [pool.submit(send, token, route) for route in ["/devices", "/visits.csv"]]
+            time.sleep(2)
+            assert send(ADMIN, f"/technicians/{technician}", method="DELETE")[0] == 204
+
+        assert [search.result()[0] for search in running] == [200, 200]
+        assert [search.result()[0] for search in waiting] == [403, 403]
+
+
 def night_falls(what="a nightly refit of 400 devices"):
     sql("update device set aging_rate_ppb = -1, refit_at = now() where serial like 'busy-%'")
     with timed(what):
@@ -214,6 +243,7 @@ try:
     searches_at_once(lima)
     for route in ["/devices", "/visits.csv"]:
         slow_searches_hold_up_no_other_site(lima, oslo, route)
+    waiting_searches_are_refused()
     night_falls()
     night_falls_behind_failing_refits()
     database_refuses_a_code_out_of_range()
