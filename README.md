@@ -117,3 +117,4 @@ The database doesn't check the curve or the predicted offset against the measure
 
 test/large_site.py runs the built server with 100,000 devices at one site, 10,000 measurements of one
 device, 3,000 refits that fail, and a flood of slow searches while another site works.
+test/waiting_searches.py has searches wait too long for their turn, or until their technician is removed.

@@ -1,52 +1,14 @@
 #!/usr/bin/env python3
 """Runs the built server on a large site, with many technicians writing at once."""
-import csv, http.client, io, json, math, os, subprocess, time, urllib.error, urllib.parse, urllib.request
-from concurrent.futures import FIRST_COMPLETED, ThreadPoolExecutor, wait
+import csv, http.client, io, json, math, os, subprocess, time, urllib.parse
+from concurrent.futures import ThreadPoolExecutor
 from contextlib import contextmanager
 
-ADMIN = "the-admin-token-for-tests"
+from service import call, new_technician, running_server, send, sql, wait_until
+
 DEVICES = 100_000
 MAX_MEASUREMENTS = 10_000
 FAILING_REFITS = 3_000
-
-
-def send(token, path, body=None, method=None):
-    request = urllib.request.Request(
-        os.environ["URL"] + path,
-        data=None if body is None else json.dumps(body).encode(),
-        headers={"authorization": f"Bearer {token}", "content-type": "application/json"},
-        method=method,
-    )
-    try:
-        with urllib.request.urlopen(request, timeout=60) as reply:
-            return reply.status, reply.read().decode("utf-8-sig")
-    except urllib.error.HTTPError as refusal:
-        return refusal.code, refusal.read().decode()
-
-
-def call(token, path, body=None):
-    status, text = send(token, path, body)
-    assert status == (200 if body is None else 201), (path, status, text)
-    return json.loads(text)
-
-
-def sql(statement):
-    command = ["psql", os.environ["DATABASE_URL"], "-XAtc", statement]
-    return subprocess.run(command, check=True, capture_output=True, text=True).stdout.strip()
-
-
-def wait_until(condition):
-    deadline = time.monotonic() + 120
-    while not condition():
-        assert time.monotonic() < deadline, "gave up waiting"
-        time.sleep(0.1)
-
-
-def is_up():
-    try:
-        return send(ADMIN, "/healthz")[0] == 200
-    except OSError:
-        return False
 
 
 @contextmanager
@@ -54,12 +16,6 @@ def timed(what):
     start = time.monotonic()
     yield
     print(f"{what}: {time.monotonic() - start:.2f} s", flush=True)
-
-
-def new_technician(site_name):
-    site = call(ADMIN, "/sites", {"name": site_name})["id"]
-    technician = call(ADMIN, f"/sites/{site}/technicians", {"name": "Ann"})["id"]
-    return call(ADMIN, f"/technicians/{technician}/token", {})["token"]
 
 
 def add_device(token, serial):
@@ -172,35 +128,6 @@ def slow_searches_hold_up_no_other_site(token, other, route):
         wait_until(lambda: slow_statements() == 0)
 
 
-@contextmanager
-def devices_locked():
-    command = ["psql", os.environ["DATABASE_URL"], "-XAtq"]
-    with subprocess.Popen(command, stdin=subprocess.PIPE, stdout=subprocess.PIPE, text=True) as psql:
-        print("begin; lock table device; select 'locked';", file=psql.stdin, flush=True)
-        assert psql.stdout.readline() == "locked\n"
-        yield
-
-
-def waiting_searches_are_refused():
-    token = new_technician("Pune")
-    technician = sql("select max(id) from technician")
-    with ThreadPoolExecutor(4) as pool:
-        with devices_locked():
-            # Two take the site's turns, and the third gives up.
-            first = [pool.submit(send, token, "/devices") for _ in range(3)]
-            (refused,), running = wait(first, return_when=FIRST_COMPLETED)
-            status, text = refused.result()
-            assert (status, json.loads(text)["code"]) == (429, "busy")
-
-            # These two are admitted, and their technician is removed as they wait.
-            waiting = [pool.submit(send, token, route) for route in ["/devices", "/visits.csv"]]
-            time.sleep(2)
-            assert send(ADMIN, f"/technicians/{technician}", method="DELETE")[0] == 204
-
-        assert [search.result()[0] for search in running] == [200, 200]
-        assert [search.result()[0] for search in waiting] == [403, 403]
-
-
 def night_falls(what="a nightly refit of 400 devices"):
     sql("update device set aging_rate_ppb = -1, refit_at = now() where serial like 'busy-%'")
     with timed(what):
@@ -231,10 +158,7 @@ def most_measurements_are_deleted(token):
     assert sql(f"select count(*) from measurement where device_id = '{device}'") == "0"
 
 
-with open("server.log", "w") as log:
-    server = subprocess.Popen([os.environ["PROGRAM"]], env={**os.environ, "ADMIN_TOKEN": ADMIN}, stderr=log)
-try:
-    wait_until(is_up)
+with running_server():
     oslo, lima = new_technician("Oslo"), new_technician("Lima")
     writers_at_once(oslo)
     most_measurements(oslo)
@@ -243,11 +167,7 @@ try:
     searches_at_once(lima)
     for route in ["/devices", "/visits.csv"]:
         slow_searches_hold_up_no_other_site(lima, oslo, route)
-    waiting_searches_are_refused()
     night_falls()
     night_falls_behind_failing_refits()
     database_refuses_a_code_out_of_range()
     most_measurements_are_deleted(oslo)
-finally:
-    server.terminate()
-    server.wait()

@@ -1,0 +1,62 @@
+"""Starts the built server for a script, and calls it and its database."""
+import json, os, subprocess, time, urllib.error, urllib.request
+from contextlib import contextmanager
+
+ADMIN = "the-admin-token-for-tests"
+
+
+def send(token, path, body=None, method=None):
+    request = urllib.request.Request(
+        os.environ["URL"] + path,
+        data=None if body is None else json.dumps(body).encode(),
+        headers={"authorization": f"Bearer {token}", "content-type": "application/json"},
+        method=method,
+    )
+    try:
+        with urllib.request.urlopen(request, timeout=60) as reply:
+            return reply.status, reply.read().decode("utf-8-sig")
+    except urllib.error.HTTPError as refusal:
+        return refusal.code, refusal.read().decode()
+
+
+def call(token, path, body=None):
+    status, text = send(token, path, body)
+    assert status == (200 if body is None else 201), (path, status, text)
+    return json.loads(text)
+
+
+def sql(statement):
+    command = ["psql", os.environ["DATABASE_URL"], "-XAtc", statement]
+    return subprocess.run(command, check=True, capture_output=True, text=True).stdout.strip()
+
+
+def wait_until(condition):
+    deadline = time.monotonic() + 120
+    while not condition():
+        assert time.monotonic() < deadline, "gave up waiting"
+        time.sleep(0.1)
+
+
+def is_up():
+    try:
+        return send(ADMIN, "/healthz")[0] == 200
+    except OSError:
+        return False
+
+
+def new_technician(site_name):
+    site = call(ADMIN, "/sites", {"name": site_name})["id"]
+    technician = call(ADMIN, f"/sites/{site}/technicians", {"name": "Ann"})["id"]
+    return call(ADMIN, f"/technicians/{technician}/token", {})["token"]
+
+
+@contextmanager
+def running_server():
+    with open("server.log", "w") as log:
+        server = subprocess.Popen([os.environ["PROGRAM"]], env={**os.environ, "ADMIN_TOKEN": ADMIN}, stderr=log)
+    try:
+        wait_until(is_up)
+        yield
+    finally:
+        server.terminate()
+        server.wait()
