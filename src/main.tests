@@ -461,6 +461,16 @@ test "the visit list takes a search, and no serial runs as a formula" {
   })
 }
 
+test "a serial that looks like a date or a number is marked, so that a spreadsheet keeps it" {
+  with_server(() => {
+    ann = at_new_site("Oslo")
+    lookalikes = ["007", "1-2", "1E5", "3 Jan", "MAR12", "SEP-2"]
+    for serial in lookalikes { _ = add_device(ann, serial) }
+    expect cells_of(ann.get("/visits.csv"))[1..].map(cells => cells[0])
+      == lookalikes.map(serial => "'{serial}")
+  })
+}
+
 // ## The nightly refit
 
 // Time passes quickest while the server is off.
