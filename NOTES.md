@@ -44,6 +44,8 @@
 - A device may have 10,000 measurements, and several of one age, which all count equally.
 - A device with no measurements has null for its last visit, curve, prediction, code and headroom.
   Nulls sort last in either direction, and ties go by serial.
+- In the sheet, a serial that has a digit or could run as a formula gets a `'` in front, so that a
+  spreadsheet doesn't turn MAR12 into a date. Excel shows the mark.
 - Each copy of the server runs two of a site's searches or sheets at a time. The others wait their
   turn, and get 429 after 15 seconds. That suits the default of 16 connections, or a larger `SQL_POOL`.
 - Deleting a device deletes its measurements. When a crystal is replaced, delete the device and add

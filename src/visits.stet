@@ -33,7 +33,8 @@ fn export_visits(caller: Technician, wanted: Search) -> http.Response {
   search.in_turn(caller, () => {
     query = Search { filter: wanted.filter, sort }.query(caller.site)
 
-    var sheet = csv.Writer.for_people(',')
+    // The first column is the serial, which a spreadsheet mustn't take for a date or a number.
+    var sheet = csv.Writer.for_people(',', [:codes])
     sheet.write_header<Visit>()
     db.each_batch(query.select<Visit>(), visits => {
       for visit in visits {
