@@ -87,8 +87,11 @@ its rounding, and that it's never too large, are only tested.
 **Proved,** of the calls that the server makes:
 - Devices and measurements are only written by the functions that src/main.stet lists, whatever route
   or job is added.
-- Adding or removing a measurement is followed by a refit of that device. A change of settings saves a
-  new forecast too, and the nightly job doesn't put off a device's next refit until it has saved one.
+- Adding or removing a measurement is followed by a refit of that device. One that's added is inserted
+  once, as it was sent, and the advice that comes back is that refit's.
+- A change of settings saves the patched settings, with a new forecast.
+- The nightly job saves a forecast for each device that it's given, unless it fails, and only then puts
+  off the next refit. That it's given them all, and that the next is at midnight, are only tested.
 - The forecast that's saved is worked out from the settings that are saved with it, and from the
   measurements that were just fetched for that one device.
 - A measurement is only logged, and settings are only changed, if the logged codes are in range.

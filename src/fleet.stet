@@ -6,7 +6,7 @@ import json { Json }
 import sql { Row }
 import time
 import uuid
-import server/db { Tx }
+import server/db { Db, Tx }
 import server/http
 import server/row_ids { Id }
 import ./access { Devices, Measurements, Site }
@@ -32,6 +32,7 @@ fn lock(edit tx: Tx, site: Site, id: Id<Devices>) -> Device {
 data Scheduled is Row { device: Device, refit_at: Moment }
 
 pub fn add(edit tx: Tx, site: Site, take settings: Settings) -> Device {
+  claim never uses Db.write except [db.Tx.insert]
   claim before db.Tx.insert<Devices, sql.OneOwner, Scheduled>(_, _, row) {
     last today returned day
       and is_forecast_from(row.device, [], day)
@@ -52,6 +53,10 @@ pub fn change(edit tx: Tx, site: Site, id: Id<Devices>, patch: http.Patch<Settin
     last lock(_, at, id) returned device
       and last measurements_of(_, at, device.id) returned measurements
       and every each in measurements { each.has_code_in(settings.trim()) }
+  }
+
+  claim before save(_, _, device, settings, _) {
+    last http.Patch<Settings>.applied_to(_, device.settings.value) returned settings
   }
 
   claim if succeeds { last save returned result }
@@ -92,6 +97,7 @@ pub fn add_measurement(
   id: Id<Devices>,
   measurement: Measurement,
 ) -> (Logged, Device) {
+  claim never uses Db.write except [db.Tx.insert, refit]
   claim before access.writable_measurements(at, device) { at == site and device == id }
   claim if succeeds {
     last lock(_, site, id) returned device
@@ -101,6 +107,15 @@ pub fn add_measurement(
   claim before db.Tx.insert<Measurements, sql.OneOwner, Logged>(_, _, row) {
     last lock(_, site, id) returned device
       and row.measurement.value.has_code_in(device.settings.value.trim())
+  }
+
+  // It's logged once, as it was sent, and the advice that comes back is the refit's.
+  claim db.Tx.insert.calls.size <= 1
+  claim if succeeds {
+    db.Tx.insert<Measurements, sql.OneOwner, Logged>(_, _, result.0) returned _
+      and result.0.measurement.value == measurement
+      and last refit returned refitted
+      and refitted == result.1
   }
 
   saved = lock(edit tx, site, id)
@@ -121,6 +136,7 @@ pub fn add_measurement(
 }
 
 pub fn remove_measurement(edit tx: Tx, site: Site, id: Id<Devices>, measurement: Id<Measurements>) {
+  claim never uses Db.write except [db.Tx.must_change, refit]
   claim before access.writable_measurements(at, device) { at == site and device == id }
   claim if succeeds {
     last lock(_, site, id) returned device
@@ -133,10 +149,15 @@ pub fn remove_measurement(edit tx: Tx, site: Site, id: Id<Devices>, measurement:
 }
 
 pub fn refit_for_the_night(edit tx: Tx, site: Site, id: Id<Devices>) {
-  // Its next refit is only put off once this one has been saved.
-  claim before schedule_refit(_, at, put_off, _) {
-    last lock(_, at, put_off) returned device and refit(_, at, device) returned _
+  // Its next refit is only put off once this one has been saved, and only to the end of the day.
+  claim before schedule_refit(_, at, put_off, until) {
+    last lock(_, at, put_off) returned device
+      and refit(_, at, device) returned _
+      and any today returned day { until == end_of(day) }
   }
+
+  // No device is passed over.
+  claim if succeeds { schedule_refit(_, site, id, _) returned _ }
 
   next = end_of(today())
   _ = refit(edit tx, site, lock(edit tx, site, id))
@@ -178,6 +199,7 @@ fn save(
   settings: Settings,
   measurements: [Measurement],
 ) -> Device {
+  claim never uses Db.write except [db.Tx.save]
   claim before db.Tx.save<Devices, sql.OneOwner, Device>(_, _, _, row) {
     row.id == saved.id
       and row.settings.value == settings
