@@ -6,12 +6,23 @@
   the step, and is added to the offset, so a crystal that runs fast gets a negative code. For a part
   whose register counts the other way, enter its codes negated.
 - **Is an offset measured with the trim on?** It may be. A measurement can give the `trim_code` that
-  was set, and that correction is taken out before the fit. Without one it counts as untrimmed.
+  was set, and that correction is taken out before the fit. Without one it counts as untrimmed,
+  even if the device's range has no code 0. So a technician who leaves it out gets wrong advice with
+  no warning: 50 ppb at 9 days and 20 at 99 give code -9 if code -5 was logged, and +1 if it wasn't.
+  Should it be required?
 - **When is the next visit?** Each device has an interval, counted from its last measurement, or from
   its installation if it has none. If that day has passed, the prediction is for today.
 - **How many measurements make a curve?** Any two ages do, and one age gives a flat line. So two noisy
   readings a few days apart on an old crystal can give a steep curve, and mark it for replacement.
-  Should a fit need a least span of ages?
+  Should a fit need a least span of ages? At 3,000 and 3,001 days, 50 and 54 ppb predict 1,432 ppb
+  a year on.
+- **Is the desired correction the one that's shown?** Here it is, so it's rounded to 0.001 ppb first.
+  With a step of 10, a prediction of 5.0003 then counts as a tie and gets code 0, though -1 is nearer.
+  Choosing before rounding would give codes that can't be checked from the figures shown.
+- **Should the admin be kept from devices?** The admin's own token can't reach any, but the admin can
+  make a token for any site's technician. Preventing that would take another way to hand tokens out.
+- **May a site store without limit?** Nothing caps its devices or its rate of writes, and all sites
+  share one disk and one nightly job.
 
 ## What must always hold
 
@@ -30,7 +41,7 @@
 
 ## Other rules
 
-- A technician belongs to one site. The admin manages sites and technicians, and can't see devices.
+- A technician belongs to one site. The admin manages sites and technicians, and gets 403 for devices.
 - A serial is unique within its site. Another site's device gets 404, as if it didn't exist.
 - Offsets and steps have at most three decimal places, and more are refused. The predicted offset is
   rounded to three places before its code is chosen.

@@ -47,10 +47,11 @@ At its next visit, 999 days old, that device is predicted to run 90 ppb fast, so
 | | `DELETE /devices/:id/measurements/:measurement` | |
 | | `GET /devices?filter=&sort=` | The matches, and their `total` |
 | | `GET /visits.csv?filter=&sort=` | All of the matches as a sheet, by default with the earliest visit first |
-| Anyone | `GET /healthz` | |
+| Anyone | `GET /healthz` | Whether the server is up. It doesn't ask the database |
 
 A list has up to `limit` (100) `items`, and a `next` to send as `after` if there are more. A write
-that's sent again with the same `Idempotency-Key` header is only made once, unless it's for a token.
+that's sent again within a day, with the same `Idempotency-Key` header, is only made once, unless it's
+for a token.
 
 A device has its `id`, its settings, and the fields below. A filter or a sort order can name any of
 them, as in `last_visit_on < 2027-01-01 or needs_new_crystal` and `-predicted_drift_ppb,headroom`.
