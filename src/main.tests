@@ -244,6 +244,112 @@ test "a retry doesn't log a measurement twice, even if a reply is lost" {
   })
 }
 
+// ## Readings that are close together
+
+// This device is 1,800 days old as a scene begins.
+const old_device: Str = """
+  \{"serial": "old", "installed_on": "2022-03-27", "visit_interval_days": 365,
+    "trim_step_ppb": 50, "lowest_code": -128, "highest_code": 127}
+  """
+
+// Adds a device and logs each (age, offset, trim_code). Returns the device's path.
+fn add_measured(technician: TestClient, settings: Str, readings: [(Int, Int, Int?)]) -> Text {
+  path = "/devices/{technician.post("/devices", settings).text_at("id")}"
+  for (age, offset, code) in readings {
+    body = json.object().int("age_days", age).int("offset_ppb", offset).put("trim_code", code)
+    expect technician.post("{path}/measurements", body.finish()).status() == 201
+  }
+
+  path
+}
+
+fn figures(shown: Reply) -> Text {
+  [
+    "initial_offset_ppb",
+    "aging_rate_ppb",
+    "predicted_offset_ppb",
+    "recommended_code",
+    "headroom",
+    "needs_new_crystal",
+  ]
+    .map(field => shown.json_at(field))
+    .join(" ")
+}
+
+test "a recheck gives a flat curve, unless there's a much earlier reading" {
+  with_server(() => {
+    ann = at_new_site("Oslo")
+    path = add_measured(ann, old_device, [(1_799, 1_000, none), (1_800, 1_020, none)])
+    flat = "1010.000 0.000 1010.000 -20 108 false"
+    expect figures(ann.get(path)) == flat
+
+    earlier = measure(ann, path, 1_435, 960)
+    expect earlier.json_at("device.aging_rate_ppb") == "221.202"
+    expect earlier.json_at("device.predicted_offset_ppb") == "1050.894"
+    expect earlier.int_at("device.recommended_code") == -21
+
+    expect ann.delete("{path}/measurements/{earlier.text_at("measurement.id")}").status() == 204
+    expect figures(ann.get(path)) == flat
+  })
+}
+
+test "a span of exactly a tenth is fitted, and one that's a day shorter isn't" {
+  (age, expected) = each(
+    (1_620, "-403.776 189.936 1055.051 -21 107 false"),
+    (1_621, "1010.000 0.000 1010.000 -20 108 false"),
+  )
+  with_server(() => {
+    ann = at_new_site("Oslo")
+    path = add_measured(ann, old_device, [(age, 1_000, none), (1_800, 1_020, none)])
+    expect figures(ann.get(path)) == expected
+  })
+}
+
+test "a flat curve is the mean of every reading, each with its trim taken out" {
+  with_server(() => {
+    ann = at_new_site("Oslo")
+    path = add_measured(ann, old_device, [(1_790, 1_000, none), (1_795, 20, -20), (1_800, 55, -20)])
+
+    // Codes -20 and -21 tie.
+    expect figures(ann.get(path)) == "1025.000 0.000 1025.000 -20 108 false"
+  })
+}
+
+test "a device with a flat curve can still need a new crystal" {
+  with_server(() => {
+    ann = at_new_site("Oslo")
+    path = add_measured(ann, old_device, [(1_799, 7_000, none), (1_800, 7_020, none)])
+    expect figures(ann.get(path)) == "7010.000 0.000 7010.000 -128 0 true"
+  })
+}
+
+// These rows are as a release that fitted any two ages saved them. The database only takes a device
+// and its measurements together.
+const steep_rows: Sql = """
+  insert into site (name) values ('Oslo');
+  with saved as (
+    insert into device values
+      ('00000000-0000-4000-8000-000000000001', 1, 'old', '2022-03-27', 365, 50, -128, 127,
+        2, '2027-03-01', '2028-02-29', '2028-02-29', -268914.458, 36009.999, 7665.288, 7665.288,
+        -128, 0, true, '2027-03-02Z')
+    returning site_id, id)
+  insert into measurement
+  select gen_random_uuid(), site_id, id, age, ppb
+  from saved, (values (1799, 1000), (1800, 1020)) reading (age, ppb)
+  """
+
+test "a steep curve that was saved for a recheck is flat after the next night" {
+  test_db.run(main, database.Migrations.steps, inserts: [steep_rows], () => {
+    ann = sign_in(add_technician(1, "Ann"))
+    expect found(ann, "needs_new_crystal") == "old"
+
+    stay_off_for(day)
+    wait(5s)
+    expect figures(ann.get("/devices/00000000-0000-4000-8000-000000000001"))
+      == "1010.000 0.000 1010.000 -20 108 false"
+  })
+}
+
 // ## Changing a device
 
 test "the advice follows a change of settings, and the curve doesn't move" {
