@@ -21,6 +21,13 @@ fn log_age(age: Int) -> F64 { F64(age).log1p() }
 pub fn fit(points: [Point]) -> Curve? uses nothing {
   claim (result is none) == points.is_empty()
 
+  // Every point still counts, and equally.
+  claim if spans_under_a_tenth(points.map(point => point.age)) {
+    result is some(curve)
+      and identical(curve.rate, 0.0)
+      and identical(curve.initial, points.sum(point => point.offset) / F64(points.size))
+  }
+
   first = try points.first()
   mean_offset = mean(points, point => point.offset)
   if points.all(point => point.age == first.age) {
@@ -36,3 +43,10 @@ pub fn fit(points: [Point]) -> Curve? uses nothing {
 }
 
 fn mean(points: [Point], of: fn(Point) -> F64) -> F64 { points.sum(of) / F64(points.size) }
+
+// Every age is less than a tenth of the greatest away from it.
+pub spec fn spans_under_a_tenth(ages: [Int]) -> Bool {
+  any greatest in ages {
+    every age in ages { age <= greatest and 10 * (greatest - age) < greatest }
+  }
+}

@@ -42,6 +42,11 @@ pub fn of(settings: Settings, measurements: [Measurement], today: Date) -> Forec
     none => result.predicted_drift_ppb is none
   }
 
+  // Readings that are close together never show as aging.
+  claim if aging.spans_under_a_tenth(measurements.map(each => each.age_days)) {
+    result.aging_rate_ppb is some(rate) and rate.units == 0
+  }
+
   // The next visit is always after the last one, and after every measurement.
   claim every each in measurements { each.age_days < age_on(settings, result.next_visit_on) }
 

@@ -61,6 +61,18 @@ test "a crystal that will drift out of range is marked before it does" {
   expect worn.needs_new_crystal and worn.recommended_code == -20 and worn.headroom == 0
 }
 
+// The crystal holds still, so the two readings differ only by noise.
+test "no two readings magnify their noise sevenfold by twice the device's age" (
+  age: Interval,
+  days_before: Age,
+  noise: i16,
+) {
+  readings = [measured(max(age - days_before, 0), 0), measured(age, Ppb(noise))]
+  forecast = of(Settings { ..clock, visit_interval_days: age }, readings, day(age))
+  expect forecast.predicted_offset_ppb is some(offset)
+    and (offset - Ppb(noise)).abs() <= Ppb(noise).abs() * 7
+}
+
 test "the steepest curve that can be entered fits" {
   expect of(widest, [extreme(36_524, false), extreme(36_525, true)], last_day).needs_new_crystal
 }

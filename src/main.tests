@@ -806,12 +806,16 @@ test "advice is saved at ties, at the ends of a range, and for the widest codes"
 
 // Two devices are at one site, and the third is at another.
 type Slot = Int where 0 <= it <= 2
-type Year = Int where 0 <= it <= 2
+type Visit = Int where 0 <= it <= 5
 type Small = Int where -4 <= it <= 4
 type Positive = Small where it >= 1
 
+// Three are a year apart. Of the others, 657 is exactly a tenth less than 730, and too far
+// from 731.
+const visit_ages = [1, 366, 731, 730, 658, 657]
+
 type Action =
-  | log(Slot, Year, offset: i8, code: Small?)
+  | log(Slot, Visit, offset: i8, code: Small?)
   | unlog_oldest(Slot)
   | set_trim(Slot, step: Positive, Small, Small)
   | set_interval(Slot, Positive)
@@ -820,8 +824,14 @@ type Action =
 
 type Actions = List<Action> where it.size <= 24
 
-// Random actions seldom build up a history, so one device begins with one.
-const first_actions: List<Action> = [:log(0, 0, 10, none), :log(0, 1, 45, -1), :log(0, 2, 30, 1)]
+// Random actions seldom build up a history, so one device begins with one, and one with a recheck.
+const first_actions: List<Action> = [
+  :log(0, 0, 10, none),
+  :log(0, 1, 45, -1),
+  :log(0, 2, 30, 1),
+  :log(1, 3, 20, none),
+  :log(1, 4, 35, -1),
+]
 
 data Reading { id: Text, age: Int, offset: Int, code: Int? }
 
@@ -836,8 +846,8 @@ data Model {
 
 fn Model.act(edit self, technician: TestClient, action: Action) {
   match action {
-    :log(_, year, offset, code) => {
-      age = 1 + 365 * year
+    :log(_, visit, offset, code) => {
+      age = visit_ages[visit]
       var body = json.object().int("age_days", age).int("offset_ppb", offset)
       if code is some(set) { body = body.int("trim_code", set) }
       reply = technician.post("{@path}/measurements", body.finish())
@@ -881,7 +891,9 @@ fn Model.offset_at(self, age: Int) -> F64 {
     @readings.map(one => (F64(one.age + 1).ln(), F64(one.offset - (one.code else 0) * @step)))
   (n, x, y) = (F64(points.size), points.sum(point => point.0), points.sum(point => point.1))
   (xx, xy) = (points.sum(point => point.0 * point.0), points.sum(point => point.0 * point.1))
-  is_flat = @readings.all(one => one.age == @readings[0].age)
+  ages = @readings.map(one => one.age).sorted()
+  (least, greatest) = (ages[0], ages[ages.size - 1])
+  is_flat = least == greatest or 10 * (greatest - least) < greatest
   rate = if is_flat { 0.0 } else { (n * xy - x * y) / (n * xx - x * x) }
   (y - rate * x) / n + rate * F64(age + 1).ln()
 }
