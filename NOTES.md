@@ -12,10 +12,6 @@
   Should it be required?
 - **When is the next visit?** Each device has an interval, counted from its last measurement, or from
   its installation if it has none. If that day has passed, the prediction is for today.
-- **How many measurements make a curve?** Any two ages do, and one age gives a flat line. So two noisy
-  readings a few days apart on an old crystal can give a steep curve, and mark it for replacement.
-  Should a fit need a least span of ages? At 3,000 and 3,001 days, 50 and 54 ppb predict 1,432 ppb
-  a year on.
 - **Is the desired correction the one that's shown?** Here it is, so it's rounded to 0.001 ppb first.
   With a step of 10, a prediction of 5.0003 then counts as a tie and gets code 0, though -1 is nearer.
   Choosing before rounding would give codes that can't be checked from the figures shown.
@@ -38,6 +34,8 @@
 7. A saved device's code, mark, headroom, drift, count and visit dates agree with its settings, its
    predicted offset and its measurements, and each logged `trim_code` is in its range.
 8. One site's searches and sheets, however slow, leave database connections for the other sites.
+9. A device whose ages span less than a tenth of the greatest has an aging rate of 0, and its curve
+   still comes from all of its own measurements.
 
 ## Other rules
 
@@ -62,5 +60,6 @@
 - Deleting a device deletes its measurements. When a crystal is replaced, delete the device and add
   it again, so that the old crystal's measurements stay out of the new curve.
 - The nightly refit begins at midnight UTC. If no server is running then, it begins when one starts.
+- A forecast that an earlier release saved stays until the device's next refit, that night at the latest.
 - A device whose refit fails keeps its last forecast, is logged, and is tried again until it succeeds.
   It holds up no others.

@@ -60,11 +60,25 @@ them, as in `last_visit_on < 2027-01-01 or needs_new_crystal` and `-predicted_dr
 |-|-|
 | `measurement_count`, `last_visit_on` | The last visit is the day of the measurement with the greatest age |
 | `next_visit_on`, `predicted_for` | When the next visit is due, and that day or today, whichever is later |
-| `initial_offset_ppb`, `aging_rate_ppb` | The least-squares curve: offset = initial + rate × ln(1 + age in days) |
+| `initial_offset_ppb`, `aging_rate_ppb` | The curve: offset = initial + rate × ln(1 + age in days) |
 | `predicted_offset_ppb`, `predicted_drift_ppb` | The untrimmed offset on `predicted_for`, and its size without the sign |
 | `recommended_code` | The code for which code × step comes nearest to cancelling that offset |
 | `headroom` | How many codes lie beyond that one, up to the nearer end of the range |
 | `needs_new_crystal` | Whether cancelling the offset takes more than the range has |
+
+## The curve
+
+A device's span is its greatest measured age less its least. If that's at least a tenth of the greatest
+age, the curve is fitted by least squares. Readings that are closer together, or all of one age, can't
+tell aging from noise, so their curve is flat. Its rate is 0, and its initial offset is the mean of all
+the measurements, each with its trim taken out. The advice follows from either curve in the same way,
+so a device with a flat one can still be marked.
+
+That rule has two limits:
+- A flat curve leaves out real aging, until the device has readings that are far enough apart.
+- A span that only just passes can still magnify noise. Readings at 1,620 and 1,800 days that differ by
+  20 ppb predict 35 ppb more a year on. It's worse on a young crystal: at 9 and 10 days, they predict
+  741 ppb more.
 
 ## What's proved, and what's tested
 
@@ -79,11 +93,13 @@ them, as in `last_visit_on < 2027-01-01 or needs_new_crystal` and `-predicted_dr
   last, or after the installation, and the prediction is for that day or today, whichever is later.
 - The fit is given each measurement once, less the correction of its `trim_code`. So setting the
   recommended code and logging what's then measured doesn't make a steady crystal seem to move.
+- If its ages span less than a tenth of the greatest, its aging rate is 0, and its initial offset is
+  the mean of all of those measurements.
 - If its logged codes are in range, working it out can only panic on a date past the year 9999, or a
   curve too large to save.
 
-These proofs stop at the floating point. That the curve is the least-squares one, its value at an age,
-its rounding, and that it's never too large, are only tested.
+These proofs stop at the floating point. That a longer span gets the least-squares curve, a curve's value
+at an age, its rounding, and that it's never too large, are only tested.
 
 **Proved,** of the calls that the server makes:
 - Devices and measurements are only written by the functions that src/main.stet lists, whatever route
@@ -116,6 +132,7 @@ The database doesn't check the curve or the predicted offset against the measure
   the sheet and a reused `Idempotency-Key`. How long a reply takes isn't compared.
 - That what's shown agrees with a plain model after any series of changes, and that nothing is lost
   when several technicians write at once.
+- That two readings never predict a change of over seven times their difference, at twice the later age.
 - Searches on every field that a device shows, pages, and the sheet's cells.
 - That every device is refitted each midnight, even while others' refits fail.
 

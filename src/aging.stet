@@ -17,7 +17,7 @@ pub fn Curve.offset_at(self, age: Int) -> F64 {
 // The day that's added gives a new crystal a finite offset.
 fn log_age(age: Int) -> F64 { F64(age).log1p() }
 
-// Fits by least squares. Points of a single age say nothing of the rate, so they give a flat line.
+// Fits by least squares. Points that can't tell aging from noise give a flat line.
 pub fn fit(points: [Point]) -> Curve? uses nothing {
   claim (result is none) == points.is_empty()
 
@@ -28,11 +28,10 @@ pub fn fit(points: [Point]) -> Curve? uses nothing {
       and identical(curve.initial, points.sum(point => point.offset) / F64(points.size))
   }
 
-  first = try points.first()
+  ages = points.map(point => point.age)
+  (least, greatest) = (try ages.min(), try ages.max())
   mean_offset = mean(points, point => point.offset)
-  if points.all(point => point.age == first.age) {
-    return Curve { initial: mean_offset, rate: 0.0 }
-  }
+  if not shows_aging(least, greatest) { return Curve { initial: mean_offset, rate: 0.0 } }
 
   // Sums about the means keep their digits when the ages are large and close together.
   mean_log = mean(points, point => log_age(point.age))
@@ -40,6 +39,11 @@ pub fn fit(points: [Point]) -> Curve? uses nothing {
   covariance = mean(points, point => (log_age(point.age) - mean_log) * (point.offset - mean_offset))
   rate = covariance / variance
   Curve { initial: mean_offset - rate * mean_log, rate }
+}
+
+// The ages have to span a tenth of the greatest. The first test is for when they're all 0.
+fn shows_aging(least: Age, greatest: Age) -> Bool {
+  least < greatest and 10 * (greatest - least) >= greatest
 }
 
 fn mean(points: [Point], of: fn(Point) -> F64) -> F64 { points.sum(of) / F64(points.size) }

@@ -73,8 +73,8 @@ test "no two readings magnify their noise sevenfold by twice the device's age" (
     and (offset - Ppb(noise)).abs() <= Ppb(noise).abs() * 7
 }
 
-test "the steepest curve that can be entered fits" {
-  expect of(widest, [extreme(36_524, false), extreme(36_525, true)], last_day).needs_new_crystal
+test "the steepest curve that two readings can give fits" {
+  expect of(widest, [extreme(9, false), extreme(10, true)], last_day).needs_new_crystal
 }
 
 test "any measurements give advice" (readings: List<(Age, Offset)>, interval: Interval, age: Age) {
@@ -100,8 +100,17 @@ fn extreme(age: Age, is_fast: Bool) -> Measurement {
   if is_fast { measured(age, trim.whole, -1) } else { measured(age, -trim.whole, 1) }
 }
 
-// A curve is furthest out at age 0 or on the last day that there is.
+// Close ages alone give a flat curve, so they're also tried with one that's just early enough.
 fn stays_in_bounds(measurements: [Measurement]) -> Bool {
+  greatest = measurements.map(one => one.age_days).max() else panic("there are measurements")
+  is_in_bounds(measurements)
+    and [false, true].all(
+      is_fast => is_in_bounds(measurements + [extreme(greatest * 9 / 10, is_fast)])
+    )
+}
+
+// A curve is furthest out at age 0 or on the last day that there is.
+fn is_in_bounds(measurements: [Measurement]) -> Bool {
   far = of(widest, measurements, last_day)
   [far.initial_offset_ppb, far.aging_rate_ppb, far.predicted_offset_ppb].all(
     value => value is some(ppb) and ppb.abs() < 3_000_000_000_000_000
