@@ -350,6 +350,90 @@ test "a steep curve that was saved for a recheck is flat after the next night" {
   })
 }
 
+// ## A trim code that's left out
+
+// This device is 99 days old as a scene begins.
+const young_device: Str = """
+  \{"serial": "young", "installed_on": "2026-11-22", "visit_interval_days": 900,
+    "trim_step_ppb": 10, "lowest_code": -128, "highest_code": 127}
+  """
+
+const without_code: Str = `{"age_days": 99, "offset_ppb": 20}`
+const with_code: Str = `{"age_days": 99, "offset_ppb": 20, "trim_code": -5}`
+
+test "a measurement that doesn't give its trim code is refused, and changes nothing" {
+  with_server(() => {
+    ann = at_new_site("Oslo")
+    path = add_measured(ann, young_device, [(9, 50, none)])
+    before = ann.get(path).body
+
+    refused = ann.post("{path}/measurements", without_code)
+    expect refused.status() == 400
+    expect refused.text_at("field") == "trim_code"
+      and refused.text_at("error").contains("trim_code")
+    expect ann.get(path).body == before
+    expect figures(ann.get(path)) == "50.000 0.000 50.000 -5 123 false"
+    expect ann.get("{path}/measurements").int_at("items.size") == 1
+
+    expect ann.post("{path}/measurements", with_code).status() == 201
+    expect figures(ann.get(path)) == "30.000 8.686 90.000 -9 119 false"
+  })
+}
+
+test "a null trim code is accepted even if the range has no code 0" {
+  with_server(() => {
+    ann = at_new_site("Oslo")
+    path = add_measured(ann, young_device.replace("-128", "5").replace("127", "9"), [])
+    log = "{path}/measurements"
+    expect ann.post(log, `{"age_days": 9, "offset_ppb": -70}`).status() == 400
+
+    zero = ann.post(log, `{"age_days": 9, "offset_ppb": -70, "trim_code": 0}`)
+    expect zero.status() == 400 and zero.text_at("code") == "code_out_of_range"
+
+    added = ann.post(log, `{"age_days": 9, "offset_ppb": -70, "trim_code": null}`)
+    expect added.status() == 201
+    expect added.int_at("device.recommended_code") == 7 and added.int_at("device.headroom") == 2
+
+    // A reply leaves a null code out.
+    expect not added.contains("trim_code")
+  })
+}
+
+test "another site's device is answered as a missing one, with or without a trim code" {
+  with_server(() => {
+    (ann, bo) = (at_new_site("Oslo"), at_new_site("Lima"))
+    (hidden, missing) = (add_device(ann, "A-1"), "/devices/00000000-0000-4000-8000-000000000001")
+    for (body, status) in [(without_code, 400), (with_code, 404)] {
+      (one, other) =
+        (bo.post("{hidden}/measurements", body), bo.post("{missing}/measurements", body))
+      expect one.status() == status and other.status() == status and one.body == other.body
+    }
+  })
+}
+
+// These rows are as a release that didn't ask for a trim code saved them.
+const codeless_rows: Sql = """
+  insert into site (name) values ('Oslo');
+  with saved as (
+    insert into device values
+      ('00000000-0000-4000-8000-000000000001', 1, 'young', '2026-11-22', 900, 10, -128, 127,
+        1, '2026-12-01', '2029-05-19', '2029-05-19', 50, 0, 50, 50, -5, 123, false, '2027-03-02Z')
+    returning site_id, id)
+  insert into measurement select id, site_id, id, 9, 50 from saved
+  """
+
+test "a measurement that was saved without a code is listed, and counts as untrimmed" {
+  test_db.run(main, database.Migrations.steps, inserts: [codeless_rows], () => {
+    ann = sign_in(add_technician(1, "Ann"))
+    path = "/devices/00000000-0000-4000-8000-000000000001"
+    expect ann.get("{path}/measurements").json_at("items")
+      == `[{"id":"00000000-0000-4000-8000-000000000001","age_days":9,"offset_ppb":50.000}]`
+
+    expect ann.post("{path}/measurements", with_code).status() == 201
+    expect figures(ann.get(path)) == "30.000 8.686 90.000 -9 119 false"
+  })
+}
+
 // ## Changing a device
 
 test "the advice follows a change of settings, and the curve doesn't move" {
