@@ -40,6 +40,10 @@ pub data Measurement is Json, Row {
   trim_code: Code? = none,  // The code that was set as it was measured, if any.
 }
 
+// A measurement as it's sent. A trim_code that's null is some(none), and one that's left out is
+// none.
+pub data NewMeasurement is Json { age_days: Age, offset_ppb: Offset, trim_code: Code?? }
+
 pub table Misfit | code: error.Sentence | reason: error.Sentence {
   too_old        | "in_the_future"      | "A measurement's age is more than the device has reached."
   bad_code       | "code_out_of_range"  | "A measurement's trim_code is outside the device's range."

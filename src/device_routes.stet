@@ -6,7 +6,7 @@ import server/owned
 import server/row_ids { Id }
 import server/verbs { Verbs }
 import ./access { Devices, Measurements, Technician }
-import ./device { Measurement, Settings }
+import ./device { NewMeasurement, Settings }
 import ./fleet { Device, Logged }
 
 pub fn add_routes(edit router: http.Router<Text>) {
@@ -47,7 +47,7 @@ fn add_measurement(
   caller: Technician,
   edit tx: Tx,
   id: Id<Devices>,
-  new: Measurement,
+  new: NewMeasurement,
 ) -> Created<Measured> {
   (measurement, refitted) = fleet.add_measurement(edit tx, caller.site, id, new)
   Created(Measured { measurement, device: refitted })

@@ -10,7 +10,7 @@ import server/db { Db, Tx }
 import server/http
 import server/row_ids { Id }
 import ./access { Devices, Measurements, Site }
-import ./device { Measurement, Settings }
+import ./device { Measurement, NewMeasurement, Settings }
 import ./forecast { Forecast }
 
 // A refit reads them all. This is one a day for 27 years.
@@ -95,7 +95,7 @@ pub fn add_measurement(
   edit tx: Tx,
   site: Site,
   id: Id<Devices>,
-  measurement: Measurement,
+  sent: NewMeasurement,
 ) -> (Logged, Device) {
   claim never uses Db.write except [db.Tx.insert, refit]
   claim before access.writable_measurements(at, device) { at == site and device == id }
@@ -109,15 +109,21 @@ pub fn add_measurement(
       and row.measurement.value.has_code_in(device.settings.value.trim())
   }
 
+  claim before db.Tx.insert<Measurements, sql.OneOwner, Logged>(_, _, row) {
+    is_as_sent(row.measurement.value, sent)
+  }
+
   // It's logged once, as it was sent, and the advice that comes back is the refit's.
   claim db.Tx.insert.calls.size <= 1
   claim if succeeds {
     db.Tx.insert<Measurements, sql.OneOwner, Logged>(_, _, result.0) returned _
-      and result.0.measurement.value == measurement
+      and is_as_sent(result.0.measurement.value, sent)
       and last refit returned refitted
       and refitted == result.1
   }
 
+  trim_code = sent.trim_code else none
+  measurement = Measurement { age_days: sent.age_days, offset_ppb: sent.offset_ppb, trim_code }
   saved = lock(edit tx, site, id)
   if saved.settings.value.refusal(measurement, today()) is some(misfit) {
     fail error.bad_request(misfit.reason, code: misfit.code)
@@ -228,4 +234,12 @@ fn random_id() -> uuid.Uuid { uuid.v4(Random.bytes(16)) }
 
 spec fn is_forecast_from(device: Device, measurements: [Measurement], day: time.Date) -> Bool {
   device.forecast.value == forecast.of(device.settings.value, measurements, day)
+}
+
+// Nothing in it is a guess: its sender gave the code, or said that there was none.
+spec fn is_as_sent(measurement: Measurement, sent: NewMeasurement) -> Bool {
+  sent.age_days == measurement.age_days
+    and sent.offset_ppb == measurement.offset_ppb
+    and sent.trim_code is some(code)
+    and code == measurement.trim_code
 }

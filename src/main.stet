@@ -13,6 +13,7 @@ import server/slots
 import server/tables
 import ./access { Role }
 import ./database
+import ./device
 import ./device_routes
 import ./fleet
 import ./nightly
@@ -51,6 +52,11 @@ claim never uses Db.write except [
 
 claim never uses fleet.save except [fleet.change, fleet.refit]
 claim never uses fleet.schedule_refit except [fleet.refit_for_the_night]
+
+// No route or job can fill in what a measurement's sender left out.
+claim before fleet.add_measurement(_, _, _, sent) {
+  http.has_read<device.NewMeasurement>(_, _, sent) called
+}
 
 // A request's site is only looked up as its technician is admitted.
 claim never uses tables.Admits.tenant_of_row except [access.Technician.admit]

@@ -900,6 +900,7 @@ const visit_ages = [1, 366, 731, 730, 658, 657]
 
 type Action =
   | log(Slot, Visit, offset: i8, code: Small?)
+  | log_without_code(Slot, Visit, offset: i8)
   | unlog_oldest(Slot)
   | set_trim(Slot, step: Positive, Small, Small)
   | set_interval(Slot, Positive)
@@ -932,14 +933,17 @@ fn Model.act(edit self, technician: TestClient, action: Action) {
   match action {
     :log(_, visit, offset, code) => {
       age = visit_ages[visit]
-      var body = json.object().int("age_days", age).int("offset_ppb", offset)
-      if code is some(set) { body = body.int("trim_code", set) }
+      body = json.object().int("age_days", age).int("offset_ppb", offset).put("trim_code", code)
       reply = technician.post("{@path}/measurements", body.finish())
       fits = is_within(code, @lowest, @highest)
       expect reply.status() == if fits { 201 } else { 400 }
       if fits {
         @readings.push(Reading { id: reply.text_at("measurement.id"), age, offset, code })
       }
+    }
+    :log_without_code(_, visit, offset) => {
+      body = json.object().int("age_days", visit_ages[visit]).int("offset_ppb", offset)
+      expect technician.post("{@path}/measurements", body.finish()).status() == 400
     }
     :unlog_oldest(_) => if not @readings.is_empty() {
       expect technician.delete("{@path}/measurements/{@readings.remove(0).id}").status() == 204
@@ -1029,6 +1033,7 @@ test "every device agrees with a plain model, whatever is done to it and to the 
     for action in first_actions + actions {
       match action {
         :log(slot, ..)
+          | :log_without_code(slot, ..)
           | :unlog_oldest(slot)
           | :set_trim(slot, ..)
           | :set_interval(slot, _)
