@@ -5,11 +5,6 @@
 - **Which way does the trim pull?** SPEC.md doesn't say. Here a code's correction is the code times
   the step, and is added to the offset, so a crystal that runs fast gets a negative code. For a part
   whose register counts the other way, enter its codes negated.
-- **Is an offset measured with the trim on?** It may be. A measurement can give the `trim_code` that
-  was set, and that correction is taken out before the fit. Without one it counts as untrimmed,
-  even if the device's range has no code 0. So a technician who leaves it out gets wrong advice with
-  no warning: 50 ppb at 9 days and 20 at 99 give code -9 if code -5 was logged, and +1 if it wasn't.
-  Should it be required?
 - **When is the next visit?** Each device has an interval, counted from its last measurement, or from
   its installation if it has none. If that day has passed, the prediction is for today.
 - **Is the desired correction the one that's shown?** Here it is, so it's rounded to 0.001 ppb first.
@@ -36,6 +31,7 @@
 8. One site's searches and sheets, however slow, leave database connections for the other sites.
 9. A device whose ages span less than a tenth of the greatest has an aging rate of 0, and its curve
    still comes from all of its own measurements.
+10. No new measurement is stored unless its sender said what trim was set, or that none was.
 
 ## Other rules
 
@@ -47,8 +43,10 @@
   fit in 32 bits with a sign. Ages and intervals are whole days, up to a century.
 - Dates are in UTC. An installation or a measurement may be dated tomorrow, for sites to the east,
   but no later.
-- A measurement's `trim_code` has to be in its device's range. A change of settings that would put a
-  logged code out of range, or a logged age in the future, gets 409.
+- A measurement that leaves out `trim_code` gets 400 before its device is looked up, as for any other
+  missing field. One that was saved without a code counts as having no correction, as a null does, and
+  a reply leaves the field out for both.
+- A change of settings that would put a logged code out of range, or a logged age in the future, gets 409.
 - A changed step counts as a correction, so it also applies to the codes that were logged before.
 - A device may have 10,000 measurements, and several of one age, which all count equally.
 - A device with no measurements has null for its last visit, curve, prediction, code and headroom.

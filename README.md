@@ -25,13 +25,17 @@ Once it's listening, the admin adds a site and a technician, who adds a device a
 
     id=$(api $ann /devices --json '{"serial": "A-1", "installed_on": "2026-06-01", "visit_interval_days": 900,
       "trim_step_ppb": 10, "lowest_code": -128, "highest_code": 127}' | field id)
-    api $ann /devices/$id/measurements --json '{"age_days": 9, "offset_ppb": 50}'
-    api $ann /devices/$id/measurements --json '{"age_days": 99, "offset_ppb": 70}'
+    api $ann /devices/$id/measurements --json '{"age_days": 9, "offset_ppb": 50, "trim_code": null}'
+    api $ann /devices/$id/measurements --json '{"age_days": 99, "offset_ppb": 20, "trim_code": -5}'
 
     api $ann /devices -G --data-urlencode 'filter=predicted_drift_ppb > 50 and headroom < 200' -d sort=headroom
     api $ann /visits.csv
 
-At its next visit, 999 days old, that device is predicted to run 90 ppb fast, so its code is -9.
+At its next visit, 999 days old, that device is predicted to run 90 ppb fast without its trim, so its
+code is -9.
+
+Every measurement has to give `trim_code`, or it gets 400. That's the code that was set as it was taken,
+which has to be in the device's range, or `null` if there was no correction, whatever the range.
 
 ## Routes
 
@@ -43,7 +47,7 @@ At its next visit, 999 days old, that device is predicted to run 90 ppb fast, so
 | | `DELETE /technicians/:id` | |
 | Technician | `POST /devices` | Takes the six settings in the example |
 | | `GET`, `PATCH`, `DELETE /devices/:id` | A patch may have any of the settings |
-| | `POST`, `GET /devices/:id/measurements` | Takes `age_days`, `offset_ppb`, and the `trim_code` if one was set |
+| | `POST`, `GET /devices/:id/measurements` | Takes `age_days`, `offset_ppb` and `trim_code` |
 | | `DELETE /devices/:id/measurements/:measurement` | |
 | | `GET /devices?filter=&sort=` | The matches, and their `total` |
 | | `GET /visits.csv?filter=&sort=` | All of the matches as a sheet, by default with the earliest visit first |
@@ -106,6 +110,8 @@ at an age, its rounding, and that it's never too large, are only tested.
   or job is added.
 - Adding or removing a measurement is followed by a refit of that device. One that's added is inserted
   once, as it was sent, and the advice that comes back is that refit's.
+- A measurement is only stored if it was read from a request that gave its `trim_code`, as a code or
+  `null`. That the JSON reader tells a null from a missing field is only tested.
 - A change of settings saves the patched settings, with a new forecast.
 - The nightly job saves a forecast for each device that it's given, unless it fails, and only then puts
   off the next refit. That it's given them all, and that the next is at midnight, are only tested.

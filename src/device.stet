@@ -44,6 +44,15 @@ pub data Measurement is Json, Row {
 // none.
 pub data NewMeasurement is Json { age_days: Age, offset_ppb: Offset, trim_code: Code?? }
 
+// The service can't know what was set, and a wrong guess can turn its advice around.
+pub fn NewMeasurement.checked(self) -> Measurement {
+  claim fails == (@trim_code is none)
+
+  trim_code =
+    error.check_field("trim_code", @trim_code, "is needed, and is null if no trim was set")
+  Measurement { age_days: @age_days, offset_ppb: @offset_ppb, trim_code }
+}
+
 pub table Misfit | code: error.Sentence | reason: error.Sentence {
   too_old        | "in_the_future"      | "A measurement's age is more than the device has reached."
   bad_code       | "code_out_of_range"  | "A measurement's trim_code is outside the device's range."

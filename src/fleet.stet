@@ -122,8 +122,7 @@ pub fn add_measurement(
       and refitted == result.1
   }
 
-  trim_code = sent.trim_code else none
-  measurement = Measurement { age_days: sent.age_days, offset_ppb: sent.offset_ppb, trim_code }
+  measurement = sent.checked()
   saved = lock(edit tx, site, id)
   if saved.settings.value.refusal(measurement, today()) is some(misfit) {
     fail error.bad_request(misfit.reason, code: misfit.code)

@@ -60,9 +60,15 @@ fn add_device(technician: TestClient, serial: Str) -> Text {
   "/devices/{technician.post("/devices", new_device(serial)).text_at("id")}"
 }
 
-fn measure(technician: TestClient, path: Str, age_days: Int, offset_ppb: Int) -> Reply {
-  body = json.object().int("age_days", age_days).int("offset_ppb", offset_ppb).finish()
-  technician.post("{path}/measurements", body)
+fn measure(
+  technician: TestClient,
+  path: Str,
+  age_days: Int,
+  offset_ppb: Int,
+  code: Int? = none,
+) -> Reply {
+  body = json.object().int("age_days", age_days).int("offset_ppb", offset_ppb)
+  technician.post("{path}/measurements", body.put("trim_code", code).finish())
 }
 
 // ## Sites and technicians
@@ -256,8 +262,7 @@ const old_device: Str = """
 fn add_measured(technician: TestClient, settings: Str, readings: [(Int, Int, Int?)]) -> Text {
   path = "/devices/{technician.post("/devices", settings).text_at("id")}"
   for (age, offset, code) in readings {
-    body = json.object().int("age_days", age).int("offset_ppb", offset).put("trim_code", code)
-    expect technician.post("{path}/measurements", body.finish()).status() == 201
+    expect measure(technician, path, age, offset, code).status() == 201
   }
 
   path
@@ -933,8 +938,7 @@ fn Model.act(edit self, technician: TestClient, action: Action) {
   match action {
     :log(_, visit, offset, code) => {
       age = visit_ages[visit]
-      body = json.object().int("age_days", age).int("offset_ppb", offset).put("trim_code", code)
-      reply = technician.post("{@path}/measurements", body.finish())
+      reply = measure(technician, @path, age, offset, code)
       fits = is_within(code, @lowest, @highest)
       expect reply.status() == if fits { 201 } else { 400 }
       if fits {

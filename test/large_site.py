@@ -26,13 +26,17 @@ def add_device(token, serial):
     return call(token, "/devices", settings)["id"]
 
 
+def untrimmed(age, offset):
+    return {"age_days": age, "offset_ppb": offset, "trim_code": None}
+
+
 def writers_at_once(token):
     with ThreadPoolExecutor(16) as pool:
         with timed("400 devices, 16 at a time"):
             ids = list(pool.map(lambda n: add_device(token, f"busy-{n}"), range(400)))
 
         def measure(device, offset):
-            call(token, f"/devices/{device}/measurements", {"age_days": 9, "offset_ppb": offset})
+            call(token, f"/devices/{device}/measurements", untrimmed(9, offset))
 
         with timed("a measurement of each"):
             list(pool.map(lambda device: measure(device, 0), ids))
@@ -57,7 +61,7 @@ def most_measurements(token):
           recommended_code = 0, headroom = 127
         where id = '{device}'""")
 
-    path, last = f"/devices/{device}/measurements", {"age_days": 0, "offset_ppb": 5}
+    path, last = f"/devices/{device}/measurements", untrimmed(0, 5)
     with timed(f"a fit of {MAX_MEASUREMENTS} measurements"):
         fitted = call(token, path, last)["device"]
     age = MAX_MEASUREMENTS - 1 + 20_000
@@ -70,7 +74,7 @@ def most_measurements(token):
 
 def most_devices(token):
     device = add_device(token, "copied")
-    call(token, f"/devices/{device}/measurements", {"age_days": 9, "offset_ppb": 50})
+    call(token, f"/devices/{device}/measurements", untrimmed(9, 50))
 
     # The copies leave their measurements out, so this load skips the rule that counts those.
     sql(f"""
@@ -117,7 +121,7 @@ def slow_searches_hold_up_no_other_site(token, other, route):
     wait_until(lambda: slow_statements() > 0)
 
     start = time.monotonic()
-    call(other, f"/devices/{device}/measurements", {"age_days": 9, "offset_ppb": 50})
+    call(other, f"/devices/{device}/measurements", untrimmed(9, 50))
     assert (send(other, "/devices")[0], send(other, "/visits.csv")[0]) == (200, 200)
     waited = time.monotonic() - start
     assert waited < 5, f"another site waited {waited:.0f} s behind {route}"
