@@ -2,18 +2,7 @@
 
 ## Open questions for the owner
 
-- **Which way does the trim pull?** SPEC.md doesn't say. Here a code's correction is the code times
-  the step, and is added to the offset, so a crystal that runs fast gets a negative code. For a part
-  whose register counts the other way, enter its codes negated.
-- **When is the next visit?** Each device has an interval, counted from its last measurement, or from
-  its installation if it has none. If that day has passed, the prediction is for today.
-- **Is the desired correction the one that's shown?** Here it is, so it's rounded to 0.001 ppb first.
-  With a step of 10, a prediction of 5.0003 then counts as a tie and gets code 0, though -1 is nearer.
-  Choosing before rounding would give codes that can't be checked from the figures shown.
-- **Should the admin be kept from devices?** The admin's own token can't reach any, but the admin can
-  make a token for any site's technician. Preventing that would take another way to hand tokens out.
-- **May a site store without limit?** Nothing caps its devices or its rate of writes, and all sites
-  share one disk and one nightly job.
+None.
 
 ## What must always hold
 
@@ -36,9 +25,16 @@
 ## Other rules
 
 - A technician belongs to one site. The admin manages sites and technicians, and gets 403 for devices.
+  The admin is trusted to hand out any site's tokens.
+- A site's devices and writes have no cap.
 - A serial is unique within its site. Another site's device gets 404, as if it didn't exist.
-- Offsets and steps have at most three decimal places, and more are refused. The predicted offset is
-  rounded to three places before its code is chosen.
+- A code's correction is the code times the step, and is added to the offset, so a crystal that runs
+  fast gets a negative code. For a part whose register counts the other way, enter its codes negated.
+- The next visit is an interval after the last, or after the installation if there's been none. An
+  overdue device is predicted for today.
+- Offsets and steps have at most three decimal places, and more are refused.
+- The code is chosen for the prediction that's shown, which is rounded to three places. With a step of
+  10, a prediction of 5.0003 counts as a tie, and gets code 0.
 - An offset, or the correction at either end of a trim, is at most 1,000,000,000 ppb in size. Codes
   fit in 32 bits with a sign. Ages and intervals are whole days, up to a century.
 - Dates are in UTC. An installation or a measurement may be dated tomorrow, for sites to the east,
@@ -51,8 +47,6 @@
 - A device may have 10,000 measurements, and several of one age, which all count equally.
 - A device with no measurements has null for its last visit, curve, prediction, code and headroom.
   Nulls sort last in either direction, and ties go by serial.
-- In the sheet, a serial that has a digit or could run as a formula gets a `'` in front, so that a
-  spreadsheet doesn't turn MAR12 into a date. Excel shows the mark.
 - Each copy of the server runs two of a site's searches or sheets at a time. The others wait their
   turn, and get 429 after 15 seconds. That suits the default of 16 connections, or a larger `SQL_POOL`.
 - Deleting a device deletes its measurements. When a crystal is replaced, delete the device and add

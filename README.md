@@ -57,6 +57,10 @@ A list has up to `limit` (100) `items`, and a `next` to send as `after` if there
 that's sent again within a day, with the same `Idempotency-Key` header, is only made once, unless it's
 for a token.
 
+In the sheet, a serial that has a digit or could run as a formula gets a `'` in front, so that a
+spreadsheet doesn't turn MAR12 into a date. Excel shows the mark, and anyone who loads the sheet into
+another program has to strip it.
+
 A device has its `id`, its settings, and the fields below. A filter or a sort order can name any of
 them, as in `last_visit_on < 2027-01-01 or needs_new_crystal` and `-predicted_drift_ppb,headroom`.
 
