@@ -148,6 +148,7 @@ fn date_at(settings: Settings, age: Int) -> Date {
 // That curve stays under 3e15 ppb, and a Ppb holds 9e15.
 fn rounded(ppb: F64) -> Ppb {
   claim if identical(ppb, 0.0) { result.units == 0 }
+  claim result.units > Int.min_value()  // So its sign can be turned.
 
   Ppb.from_float(ppb, :half_even) else panic("the ranges of ages and offsets bound every curve")
 }
