@@ -148,5 +148,6 @@ pub Migrations is db.Schema {
           from measurement where site_id = device.site_id and device_id = device.id)
         """,
     ).ignorable(),
+    db.step("add_tolerance", "alter table device add tolerance_ppb numeric(13, 3)").ignorable(),
   ]
 }

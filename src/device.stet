@@ -4,21 +4,24 @@ import json { Json }
 import sql { Row }
 import time { Date }
 import ./aging { Age }
-import ./trim { Code, Ppb, Step, Trim }
+import ./trim { Code, Ppb, Step, Tolerance, Trim }
 
 pub type Serial = Text where 1 <= it.char_count() <= 100
 pub type Interval = Age where it >= 1
 
-pub data Settings is Json, Row {
+pub data Settings is Row {
   serial: Serial,
   installed_on: Date,  // The crystal's age is counted from this day.
   visit_interval_days: Interval,
   trim_step_ppb: Step,
   lowest_code: Code,
   highest_code: Code,
+  tolerance_ppb: Tolerance? = none,
 }
   where trim.is_possible(trim_step_ppb, lowest_code, highest_code),
     "must have lowest_code <= highest_code, and neither may correct by over 1,000,000,000 ppb"
+
+pub Settings is Json { writes_null = true }
 
 pub fn Settings.trim(self) -> Trim {
   claim result.step == @trim_step_ppb

@@ -493,6 +493,39 @@ test "a range that's narrowed as a measurement is logged lets just one of them t
   })
 }
 
+// ## Tolerances
+
+test "a tolerance is optional, and stays until a patch changes or removes it" {
+  with_server(() => {
+    ann = at_new_site("Oslo")
+    expect ann.get(add_device(ann, "A-1")).json_at("tolerance_ppb") == "null"
+
+    path = add_measured(ann, tolerating("12"), [])
+    for (change, shown) in [
+      (`{"visit_interval_days": 30}`, "12.000"),
+      (`{"tolerance_ppb": 0.001}`, "0.001"),
+      (`{"tolerance_ppb": 1000000000}`, "1000000000.000"),
+      (`{"tolerance_ppb": null}`, "null"),
+    ] {
+      expect ann.patch(path, change).json_at("tolerance_ppb") == shown
+      expect ann.get(path).json_at("tolerance_ppb") == shown
+    }
+  })
+}
+
+test "a tolerance has the limits of a step" {
+  with_server(() => {
+    ann = at_new_site("Oslo")
+    path = add_device(ann, "A-1")
+    for bad in ["0", "-1", "0.0001", "1000000000.001"] {
+      expect ann.post("/devices", tolerating(bad)).status() == 400
+      expect ann.patch(path, json.object().raw("tolerance_ppb", bad).finish()).status() == 400
+    }
+  })
+}
+
+fn tolerating(ppb: Str) -> Text { young_device.replace("127", "127, \"tolerance_ppb\": {ppb}") }
+
 // ## Searching
 
 // Returns a technician whose site has these devices, beside a site with more of its own.
@@ -582,8 +615,9 @@ test "a filter or a sort order can name any field that a device shows" {
     other = add_device(ann, "other")
     _ = ann.patch(other, """
       \{"installed_on": "2025-01-01", "visit_interval_days": 1000, "trim_step_ppb": 2.5,
-        "lowest_code": -100, "highest_code": 9}
+        "lowest_code": -100, "highest_code": 9, "tolerance_ppb": 30}
       """)
+    _ = ann.patch(add_device(ann, "strict"), `{"tolerance_ppb": 4.5}`)
     for (age, offset) in [(9, 50), (99, 70)] { _ = measure(ann, other, age, offset) }
 
     listed = json.parse(ann.get("/devices").body)

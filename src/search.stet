@@ -60,6 +60,7 @@ fn devices_table(site: Site) -> db_query.Table {
       column("trim_step_ppb", :decimal),
       column("lowest_code", :int),
       column("highest_code", :int),
+      column("tolerance_ppb", :decimal),
       column("measurement_count", :int),
       column("last_visit_on", :date),
       column("next_visit_on", :date),

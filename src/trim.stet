@@ -8,6 +8,7 @@ pub type Ppb = Decimal(3)
 pub const whole: Ppb = 1_000_000_000
 
 pub type Step = Ppb where 0 < it <= whole
+pub type Tolerance = Step  // The size of the greatest error that a device may run with.
 pub type Code = Int where -2_147_483_648 <= it <= 2_147_483_647
 
 // A code corrects the frequency by that many steps. The range needn't include zero.
