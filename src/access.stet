@@ -136,6 +136,7 @@ Measurements is tables.OfParent {
   name = "measurement"
   parent_column = "device_id"
   owner_column = "site_id"
+  outlives = ["age_days"]  // A measurement doesn't belong to the trim of the same age.
 }
 
 pub Measurements is row_ids.Table {
@@ -154,4 +155,26 @@ pub fn writable_measurements(site: Site, device: Id<Devices>) -> sql.Writable<Me
 
 fn measurements_of(site: Site, device: Id<Devices>) -> sql.Writable<Measurements> {
   Measurements.under(Devices.as_parents(site)).writable().under_parent(device)
+}
+
+pub type Trims {}
+
+Trims is tables.OfParent {
+  Parent = Devices
+  name = "device_trim"
+  parent_column = "device_id"
+  owner_column = "site_id"
+}
+
+// As with measurements, a statement can only reach one device's trims.
+pub fn readable_trims(site: Site, device: Id<Devices>) -> sql.Rows<Trims> {
+  trims_of(site, device).read_only()
+}
+
+pub fn writable_trims(site: Site, device: Id<Devices>) -> sql.Writable<Trims> {
+  trims_of(site, device)
+}
+
+fn trims_of(site: Site, device: Id<Devices>) -> sql.Writable<Trims> {
+  Trims.under(Devices.as_parents(site)).writable().under_parent(device)
 }

@@ -149,5 +149,28 @@ pub Migrations is db.Schema {
         """,
     ).ignorable(),
     db.step("add_tolerance", "alter table device add tolerance_ppb numeric(13, 3)").ignorable(),
+    db.step(
+      "create_device_trim",
+      """
+        create table device_trim (
+          site_id bigint not null,
+          device_id uuid not null,
+          age_days integer not null,
+          code integer not null,
+          primary key (site_id, device_id, age_days),
+          foreign key (site_id, device_id) references device (site_id, id) on delete cascade)
+        """,
+    ),
+
+    // A trim that's out of range would make a refit panic.
+    db_rules.always(
+      "device_fits_its_trims",
+      "device",
+      """
+        not exists (select 1 from device_trim
+          where site_id = device.site_id and device_id = device.id
+            and code not between device.lowest_code and device.highest_code)
+        """,
+    ),
   ]
 }

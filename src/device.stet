@@ -56,20 +56,28 @@ pub fn NewMeasurement.checked(self) -> Measurement {
   Measurement { age_days: @age_days, offset_ppb: @offset_ppb, trim_code }
 }
 
+// The code that a technician left set at that age.
+pub data RecordedTrim is Json, Row { age_days: Age, code: Code }
+
 pub table Misfit | code: error.Sentence | reason: error.Sentence {
   too_old        | "in_the_future"      | "A measurement's age is more than the device has reached."
   bad_code       | "code_out_of_range"  | "A measurement's trim_code is outside the device's range."
 }
 
-// Says why a device with these settings can't have this measurement.
-pub fn Settings.refusal(self, measurement: Measurement, today: Date) -> Misfit? {
-  // It's accepted just if it was taken by tomorrow, with a code that the device has.
-  claim (result is none)
-    == (measurement.age_days - time.days_between(@installed_on, today) <= 1
-      and if measurement.trim_code is some(code) { @lowest_code <= code <= @highest_code })
+pub table reason_for_trim(misfit: Misfit) -> error.Sentence {
+  :too_old  => "A trim's age is more than the device has reached."
+  :bad_code => "A trim's code is outside the device's range."
+}
 
-  if not @has_reached(measurement.age_days, today) { return :too_old }
-  if not measurement.has_code_in(@trim()) { return :bad_code }
+// Says why a device with these settings can't have a measurement or a trim of this age and code.
+pub fn Settings.refusal(self, age: Age, trim_code: Code?, today: Date) -> Misfit? {
+  // It's accepted just if it was made by tomorrow, with a code that the device has.
+  claim (result is none)
+    == (age - time.days_between(@installed_on, today) <= 1
+      and if trim_code is some(code) { @lowest_code <= code <= @highest_code })
+
+  if not @has_reached(age, today) { return :too_old }
+  if trim_code is some(code) and not @trim().has(code) { return :bad_code }
   none
 }
 

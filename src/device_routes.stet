@@ -1,4 +1,5 @@
-// The technicians' routes for one device and its measurements.
+// The technicians' routes for one device, its measurements and its trims.
+import error
 import json { Json }
 import server/db { Page, Tx }
 import server/http { Created }
@@ -6,8 +7,10 @@ import server/owned
 import server/row_ids { Id }
 import server/verbs { Verbs }
 import ./access { Devices, Measurements, Technician }
-import ./device { NewMeasurement, Settings }
+import ./aging { Age }
+import ./device { NewMeasurement, RecordedTrim, Settings }
 import ./fleet { Device, Logged }
+import ./trim { Code }
 
 pub fn add_routes(edit router: http.Router<Text>) {
   router.change("POST /devices", add_device)
@@ -17,6 +20,9 @@ pub fn add_routes(edit router: http.Router<Text>) {
   router.change("POST /devices/:id/measurements", add_measurement)
   router.query("GET /devices/:id/measurements", list_measurements)
   router.change("DELETE /devices/:id/measurements/:measurement", remove_measurement)
+  router.change("PUT /devices/:id/trims/:age_days", put_trim)
+  router.query("GET /devices/:id/trims", list_trims)
+  router.change("DELETE /devices/:id/trims/:age_days", remove_trim)
 }
 
 fn add_device(caller: Technician, edit tx: Tx, settings: Settings) -> Created<Device> {
@@ -74,4 +80,33 @@ fn remove_measurement(
   measurement: Id<Measurements>,
 ) {
   fleet.remove_measurement(edit tx, caller.site, id, measurement)
+}
+
+data NewTrim is Json { code: Code }
+
+// The age is taken as text so that a bad one gets a measurement's 400, where a path would get 404.
+fn put_trim(
+  caller: Technician,
+  edit tx: Tx,
+  id: Id<Devices>,
+  age_days: Str,
+  new: NewTrim,
+) -> Device {
+  days = error.check_field("age_days", age_days.to_int(), "must be a whole number")
+  age = error.check_field("age_days", Age.of(days), "must be 0 to 36525")
+  fleet.put_trim(edit tx, caller.site, id, RecordedTrim { age_days: age, code: new.code })
+}
+
+fn list_trims(
+  caller: Technician,
+  edit tx: Tx,
+  id: Id<Devices>,
+  paging: owned.Wanted<100>,
+) -> Page<RecordedTrim> {
+  found = fleet.find(edit tx, caller.site, id)
+  tx.page<RecordedTrim>(access.readable_trims(caller.site, found.id), "age_days", paging.page())
+}
+
+fn remove_trim(caller: Technician, edit tx: Tx, id: Id<Devices>, age_days: Age) {
+  fleet.remove_trim(edit tx, caller.site, id, age_days)
 }

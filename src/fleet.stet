@@ -1,4 +1,4 @@
-// A site's saved devices and their measurements. Every change to them is made here, and saves the
+// A site's saved devices, measurements and trims. Every change to them is made here, and saves the
 // forecast that follows from it in the same transaction.
 import error
 import format { Flat }
@@ -9,8 +9,9 @@ import uuid
 import server/db { Db, Tx }
 import server/http
 import server/row_ids { Id }
-import ./access { Devices, Measurements, Site }
-import ./device { Measurement, NewMeasurement, Settings }
+import ./access { Devices, Measurements, Site, Trims }
+import ./aging { Age }
+import ./device { Measurement, NewMeasurement, RecordedTrim, Settings }
 import ./forecast { Forecast }
 
 // A refit reads them all. This is one a day for 27 years.
@@ -66,8 +67,14 @@ pub fn change(edit tx: Tx, site: Site, id: Id<Devices>, patch: http.Patch<Settin
   check_settings(edit tx, site, id, settings)
   measurements = measurements_of(edit tx, site, saved.id)
   for measurement in measurements {
-    if settings.refusal(measurement, today()) is some(misfit) {
+    if settings.refusal(measurement.age_days, measurement.trim_code, today()) is some(misfit) {
       fail error.conflict(misfit.reason, code: misfit.code)
+    }
+  }
+
+  for recorded in trims_of(edit tx, site, saved.id) {
+    if settings.refusal(recorded.age_days, recorded.code, today()) is some(misfit) {
+      fail error.conflict(device.reason_for_trim(misfit), code: misfit.code)
     }
   }
 
@@ -124,7 +131,8 @@ pub fn add_measurement(
 
   measurement = sent.checked()
   saved = lock(edit tx, site, id)
-  if saved.settings.value.refusal(measurement, today()) is some(misfit) {
+  settings = saved.settings.value
+  if settings.refusal(measurement.age_days, measurement.trim_code, today()) is some(misfit) {
     fail error.bad_request(misfit.reason, code: misfit.code)
   }
 
@@ -150,6 +158,48 @@ pub fn remove_measurement(edit tx: Tx, site: Site, id: Id<Devices>, measurement:
 
   saved = lock(edit tx, site, id)
   tx.must_change("delete from {access.writable_measurements(site, id)} where id = {measurement}")
+  _ = refit(edit tx, site, saved)
+}
+
+// It replaces any trim of the same age.
+pub fn put_trim(edit tx: Tx, site: Site, id: Id<Devices>, recorded: RecordedTrim) -> Device {
+  claim never uses Db.write except [db.Tx.execute, db.Tx.insert, refit]
+  claim before access.writable_trims(at, device) { at == site and device == id }
+  claim before db.Tx.insert<Trims, sql.OneOwner, RecordedTrim>(_, _, row) {
+    row == recorded
+      and last lock(_, site, id) returned device
+      and device.settings.value.trim().has(row.code)
+  }
+
+  claim if succeeds {
+    last lock(_, site, id) returned device
+      and db.Tx.insert<Trims> returned _
+      and after db.Tx.insert<Trims> returned _ { refit(_, site, device) returned _ }
+  }
+
+  claim if succeeds { last refit returned result }
+
+  saved = lock(edit tx, site, id)
+  if saved.settings.value.refusal(recorded.age_days, recorded.code, today()) is some(misfit) {
+    fail error.bad_request(device.reason_for_trim(misfit), code: misfit.code)
+  }
+
+  trims = access.writable_trims(site, id)
+  tx.execute("delete from {trims} where age_days = {recorded.age_days}")
+  tx.insert(trims, recorded)
+  refit(edit tx, site, saved)
+}
+
+pub fn remove_trim(edit tx: Tx, site: Site, id: Id<Devices>, age: Age) {
+  claim never uses Db.write except [db.Tx.must_change, refit]
+  claim before access.writable_trims(at, device) { at == site and device == id }
+  claim if succeeds {
+    last lock(_, site, id) returned device
+      and after db.Tx.must_change returned _ { refit(_, site, device) returned _ }
+  }
+
+  saved = lock(edit tx, site, id)
+  tx.must_change("delete from {access.writable_trims(site, id)} where age_days = {age}")
   _ = refit(edit tx, site, saved)
 }
 
@@ -195,6 +245,15 @@ fn measurements_of(edit tx: Tx, site: Site, id: Id<Devices>) -> List<Measurement
     select age_days, offset_ppb, trim_code from {access.readable_measurements(site, id)}
     order by age_days, offset_ppb, trim_code
     """)
+}
+
+fn trims_of(edit tx: Tx, site: Site, id: Id<Devices>) -> List<RecordedTrim> {
+  claim before access.readable_trims(at, device) { at == site and device == id }
+  claim if succeeds { last db.Tx.all<RecordedTrim> returned result }
+
+  tx.all<RecordedTrim>(
+    "select age_days, code from {access.readable_trims(site, id)} order by age_days"
+  )
 }
 
 fn save(

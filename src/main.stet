@@ -21,7 +21,7 @@ import ./search
 import ./sites
 import ./visits
 
-// Whatever route or job is added, it can only write a device or a measurement through these
+// Whatever route or job is added, it can only write a device, a measurement or a trim through these
 // functions, whose own claims say what they save.
 claim never uses access.writable_devices except [
   fleet.lock,
@@ -36,6 +36,8 @@ claim never uses access.writable_measurements except [
   fleet.remove_measurement,
 ]
 
+claim never uses access.writable_trims except [fleet.put_trim, fleet.remove_trim]
+
 // Nor can it write at all, however it comes by a table, until it's listed here.
 claim never uses Db.write except [
   fleet.add,
@@ -44,6 +46,8 @@ claim never uses Db.write except [
   fleet.schedule_refit,
   fleet.add_measurement,
   fleet.remove_measurement,
+  fleet.put_trim,
+  fleet.remove_trim,
   sites.add_site,
   sites.add_technician,
   sites.remove_technician,

@@ -526,6 +526,122 @@ test "a tolerance has the limits of a step" {
 
 fn tolerating(ppb: Str) -> Text { young_device.replace("127", "127, \"tolerance_ppb\": {ppb}") }
 
+// ## Trims
+
+// Its offset is 70 today and 90 at its next visit, so its recommended code is -9.
+fn add_aging(technician: TestClient, serial: Str = "young") -> Text {
+  add_measured(technician, tolerating("12").replace("young", serial), [(9, 50, none), (99, 20, -5)])
+}
+
+fn put_trim(technician: TestClient, path: Str, age_days: Int, code: Int) -> Reply {
+  technician.put("{path}/trims/{age_days}", json.object().int("code", code).finish())
+}
+
+// Returns the age and code of the trims on every page.
+fn trims(technician: TestClient, path: Str) -> List<(Int, Int)> {
+  var listed = List<(Int, Int)>(), after = ""
+  loop {
+    page = json.parse(technician.get("{path}/trims?limit=2&after={after}").body)
+    for item in page.at("items").items() {
+      listed.push((item.at("age_days").int(), item.at("code").int()))
+    }
+
+    after = page.at("next").opt_text() else return listed
+  }
+}
+
+test "a device's trims are put, replaced, listed by age and deleted" {
+  with_server(() => {
+    ann = at_new_site("Oslo")
+    (path, neighbor) = (add_aging(ann, "A"), add_aging(ann, "B"))
+    _ = put_trim(ann, neighbor, 9, 1)
+    for (age, code) in [(100, -128), (9, -5), (0, 127), (9, -4)] {
+      put = put_trim(ann, path, age, code)
+      expect put.status() == 200 and put.body == ann.get(path).body
+    }
+
+    expect trims(ann, path) == [(0, 127), (9, -4), (100, -128)]
+    expect ann.get("{path}/trims?limit=1").json_at("items") == `[{"age_days":0,"code":127}]`
+
+    expect ann.delete("{path}/trims/9").status() == 204
+    for age in ["9", "-1", "x"] { expect ann.delete("{path}/trims/{age}").status() == 404 }
+    expect trims(ann, path) == [(0, 127), (100, -128)]
+
+    expect ann.delete(path).status() == 204
+    expect trims(ann, neighbor) == [(9, 1)]
+    expect test_db.rows("select code from device_trim").size == 1
+  })
+}
+
+test "a trim's age and code are refused as a measurement's are" {
+  with_server(() => {
+    ann = at_new_site("Oslo")
+    path = add_aging(ann)
+    for (age, code, why) in [(99, 128, "code_out_of_range"), (101, -8, "in_the_future")] {
+      refused = put_trim(ann, path, age, code)
+      expect refused.status() == 400 and refused.text_at("code") == why
+    }
+
+    for body in [`{"code": null}`, `{}`, `{"code": 0.5}`, `{"code": 2147483648}`] {
+      expect ann.put("{path}/trims/99", body).status() == 400
+    }
+
+    for age in ["-1", "36526", "1.5"] {
+      refused = ann.put("{path}/trims/{age}", `{"code": -8}`)
+      expect refused.status() == 400
+      expect refused.body == ann.post("{path}/measurements", with_code.replace("99", age)).body
+    }
+
+    expect trims(ann, path).is_empty()
+  })
+}
+
+test "a change is refused if it would put any trim out of range or in the future" {
+  with_server(() => {
+    ann = at_new_site("Oslo")
+    path = add_aging(ann)
+    for (age, code) in [(9, 3), (99, -8), (100, -5)] { _ = put_trim(ann, path, age, code) }
+    before = ann.get(path).body
+
+    for (change, why) in [
+      (`{"lowest_code": -7}`, "code_out_of_range"),
+      (`{"highest_code": 2}`, "code_out_of_range"),
+      (`{"installed_on": "2026-11-23"}`, "in_the_future"),
+    ] {
+      refused = ann.patch(path, change)
+      expect refused.status() == 409 and refused.text_at("code") == why
+    }
+
+    expect ann.get(path).body == before
+    expect ann.patch(path, `{"lowest_code": -8, "highest_code": 3}`).status() == 200
+  })
+}
+
+test "another site can't put, list or delete a device's trims" {
+  with_server(() => {
+    (ann, bo) = (at_new_site("Oslo"), at_new_site("Lima"))
+    path = add_aging(ann)
+    _ = put_trim(ann, path, 99, -8)
+    expect put_trim(bo, path, 99, -7).status() == 404
+    expect bo.get("{path}/trims").status() == 404
+    expect bo.delete("{path}/trims/99").status() == 404
+    expect trims(ann, path) == [(99, -8)]
+  })
+}
+
+test "a range that's narrowed as a trim is put lets just one of them through" {
+  with_server(() => {
+    ann = at_new_site("Oslo")
+    path = add_device(ann, "A-1")
+    statuses = simulate(only: [], () => tasks.map_index(2, i => {
+      if i == 0 { return ann.patch(path, `{"highest_code": 5}`).status() }
+      put_trim(ann, path, 9, 30).status()
+    }))
+
+    expect statuses == [200, 400] or statuses == [409, 200]
+  })
+}
+
 // ## Searching
 
 // Returns a technician whose site has these devices, beside a site with more of its own.
@@ -875,6 +991,18 @@ test "measurements that disagree with their device can't be saved" {
   })
 }
 
+test "a trim that's outside its device's range can't be saved" {
+  with_server(() => {
+    ann = at_new_site("Oslo")
+    _ = put_trim(ann, add_device(ann, "A-1"), 9, 30)
+
+    rule = "device_fits_its_trims"
+    expect is_refused_by(rule, "update device_trim set code = 31")
+    expect is_refused_by(rule, "update device set highest_code = 29")
+    expect is_refused_by(rule, "insert into device_trim select site_id, id, 10, -21 from device")
+  })
+}
+
 // These rows are as the release before the checks saved them.
 const earlier_rows: Sql = """
   insert into site (name) values ('Oslo');
@@ -1098,6 +1226,10 @@ fn set_up_site(name: Str) -> Customer {
     for age in [9, 99] { _ = measure(technician, path, age, age) }
     next = technician.get("{path}/measurements?limit=1").text_at("next")
     _ = technician.get("{path}/measurements?after={next}")
+
+    for age in [9, 99] { _ = put_trim(technician, path, age, -1) }
+    next_trim = technician.get("{path}/trims?limit=1").text_at("next")
+    _ = technician.get("{path}/trims?after={next_trim}")
   }
 
   _ = technician.get("/devices?after={technician.get("/devices?limit=1").text_at("next")}")
