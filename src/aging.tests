@@ -52,3 +52,8 @@ test "old ages keep their digits, a day apart or a tenth" {
   sloped = fitted([Point { age: 32_872, offset: 1_000_000.0 }, last])
   expect is_close(sloped.offset_at(0), 999_999.901_3)
 }
+
+// So a curve never turns back, which src/course.stet relies on. No date makes a device older.
+test "each day's logarithm is greater than the last's" {
+  for age in 0..3_700_000 { expect log_age(age) < log_age(age + 1) }
+}

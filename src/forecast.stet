@@ -146,7 +146,7 @@ fn date_at(settings: Settings, age: Int) -> Date {
 
 // No fit is steeper than its steepest pair of points, which is 4e9 ppb in a century's last day.
 // That curve stays under 3e15 ppb, and a Ppb holds 9e15.
-fn rounded(ppb: F64) -> Ppb {
+pub fn rounded(ppb: F64) -> Ppb {
   claim if identical(ppb, 0.0) { result.units == 0 }
   claim result.units > Int.min_value()  // So its sign can be turned.
 

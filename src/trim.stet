@@ -64,8 +64,26 @@ pub fn Trim.recommend(self, desired: Ppb) -> Advice {
   Advice { code: if rounds_up { below + 1 } else { below }, needs_new_crystal: false }
 }
 
+// The codes that leave this offset within tolerance, if there are any.
+pub fn Trim.within(self, tolerance: Tolerance, offset: Ppb) -> Trim? {
+  claim every code: Int {
+    (result is some(codes) and codes.lowest <= code <= codes.highest)
+      == (@lowest <= code <= @highest and is_within(self, tolerance, offset.units, code))
+  }
+
+  claim if result is some(codes) { codes.step == @step }
+
+  if offset < -tolerance - @correction(@highest) { return none }
+  if offset > tolerance - @correction(@lowest) { return none }
+
+  lowest = max(@lowest, (-tolerance - offset).units.ceil_div(@step.units))
+  highest = min(@highest, (tolerance - offset).units.floor_div(@step.units))
+  if lowest > highest { return none }
+  Trim { step: @step, lowest, highest }
+}
+
 // ## The rules, in SPEC.md's terms
-// `desired` is in thousandths of a part per billion.
+// `desired` and `offset` are in thousandths of a part per billion.
 
 spec fn miss(trim: Trim, desired: Int, code: Int) -> Int {
   (code * trim.step.units - desired).abs()
@@ -82,4 +100,9 @@ pub spec fn is_best_code(trim: Trim, desired: Int, code: Int) -> Bool {
 
 pub spec fn is_beyond_range(trim: Trim, desired: Int) -> Bool {
   desired < trim.lowest * trim.step.units or desired > trim.highest * trim.step.units
+}
+
+// A code's error is the offset plus its correction.
+pub spec fn is_within(trim: Trim, tolerance: Tolerance, offset: Int, code: Int) -> Bool {
+  (offset + code * trim.step.units).abs() <= tolerance.units
 }

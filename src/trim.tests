@@ -39,3 +39,10 @@ test "a trim's ends are in order, and within the whole frequency" {
   expect not is_possible(1_000, -1_000_001, 0) and not is_possible(1_000, 0, 1_000_001)
   expect not is_possible(1, 1, 0)
 }
+
+test "the codes within a tolerance include those that are exactly at it" {
+  expect byte_trim.within(10, 70) == Trim { step: 10, lowest: -8, highest: -6 }
+  expect byte_trim.within(9.999, 70) == Trim { step: 10, lowest: -7, highest: -7 }
+  expect byte_trim.within(25, -1_275) == Trim { step: 10, lowest: 125, highest: 127 }
+  expect byte_trim.within(4.999, 75) is none and byte_trim.within(12, 1_292.001) is none
+}
