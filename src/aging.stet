@@ -42,7 +42,7 @@ pub fn fit(points: [Point]) -> Curve? uses nothing {
 }
 
 // The ages have to span a tenth of the greatest. The first test is for when they're all 0.
-fn shows_aging(least: Age, greatest: Age) -> Bool {
+pub fn shows_aging(least: Age, greatest: Age) -> Bool {
   least < greatest and 10 * (greatest - least) >= greatest
 }
 

@@ -2,9 +2,9 @@
 import json { Json }
 import sql { Row }
 import time { Date }
-import ./aging { Point }
+import ./aging { Curve, Point }
 import ./device { Measurement, Settings }
-import ./trim { Code, Ppb }
+import ./trim { Code, Ppb, Trim }
 
 // The optional fields are none until the device has been measured.
 pub data Forecast is Row {
@@ -73,12 +73,7 @@ pub fn of(settings: Settings, measurements: [Measurement], today: Date) -> Forec
   predicted_for = if next_visit_on < today { today } else { next_visit_on }
 
   range = settings.trim()
-  points = measurements.map(each => Point {
-    age: each.age_days,
-    offset: F64(each.untrimmed_offset(range)),
-  })
-
-  curve = aging.fit(points)
+  curve = curve_of(range, measurements)
     else return Forecast { measurement_count: 0, next_visit_on, predicted_for }
 
   // The code is chosen for the rounded offset, so a technician can check it from what's shown.
@@ -97,6 +92,16 @@ pub fn of(settings: Settings, measurements: [Measurement], today: Date) -> Forec
     headroom: range.headroom(advice.code),
     needs_new_crystal: advice.needs_new_crystal,
   }
+}
+
+// This is the curve before its figures are rounded.
+pub fn curve_of(range: Trim, measurements: [Measurement]) -> Curve? {
+  require measurements.all(each => each.has_code_in(range))
+
+  aging.fit(measurements.map(each => Point {
+    age: each.age_days,
+    offset: F64(each.untrimmed_offset(range)),
+  }))
 }
 
 // The desired correction is the predicted offset with its sign turned.
@@ -138,7 +143,7 @@ spec fn age_on(settings: Settings, day: Date) -> Int {
   time.days_between(settings.installed_on, day)
 }
 
-fn date_at(settings: Settings, age: Int) -> Date {
+pub fn date_at(settings: Settings, age: Int) -> Date {
   claim age_on(settings, result) == age
 
   settings.installed_on.plus_days(age) else panic("no device is installed in the far future")
