@@ -172,5 +172,19 @@ pub Migrations is db.Schema {
             and code not between device.lowest_code and device.highest_code)
         """,
     ),
+
+    // A saved device gets these at its next refit.
+    db.step(
+      "add_outlook",
+      """
+        alter table device
+          add current_code integer,
+          add error_today_ppb numeric(19, 3),
+          add retrim_on date,
+          add trim_state text not null default 'unknown',
+          add lasting_code integer,
+          add crystal_runs_out_on date
+        """,
+    ),
   ]
 }

@@ -1,5 +1,5 @@
 // A site's saved devices, measurements and trims. Every change to them is made here, and saves the
-// forecast that follows from it in the same transaction.
+// forecast and the outlook that follow from it in the same transaction.
 import error
 import format { Flat }
 import json { Json }
@@ -13,11 +13,18 @@ import ./access { Devices, Measurements, Site, Trims }
 import ./aging { Age }
 import ./device { Measurement, NewMeasurement, RecordedTrim, Settings }
 import ./forecast { Forecast }
+import ./outlook { Outlook }
 
 // A refit reads them all. This is one a day for 27 years.
 const max_measurements = 10_000
 
-pub data Device is Json, Row { id: Id<Devices>, settings: Flat<Settings>, forecast: Flat<Forecast> }
+pub data Device is Json, Row {
+  id: Id<Devices>,
+  settings: Flat<Settings>,
+  forecast: Flat<Forecast>,
+  outlook: Flat<Outlook>,
+}
+
 pub data Logged is Json, Row { id: Id<Measurements>, measurement: Flat<Measurement> }
 
 // Another site's device gets 404, as if it didn't exist.
@@ -36,27 +43,28 @@ pub fn add(edit tx: Tx, site: Site, take settings: Settings) -> Device {
   claim never uses Db.write except [db.Tx.insert]
   claim before db.Tx.insert<Devices, sql.OneOwner, Scheduled>(_, _, row) {
     last today returned day
-      and is_forecast_from(row.device, [], day)
+      and is_worked_out_from(row.device, [], [], day)
       and row.refit_at == end_of(day)
   }
 
   id: Id<Devices> = Id(random_id())
   check_settings(edit tx, site, id, settings)
   day = today()
-  unmeasured = forecast.of(settings, [], day)
-  added = Device { id, settings: Flat(settings), forecast: Flat(unmeasured) }
+  added = work_out(id, settings, [], [], day)
   tx.insert(access.writable_devices(site), Scheduled { device: added, refit_at: end_of(day) })
   added
 }
 
 pub fn change(edit tx: Tx, site: Site, id: Id<Devices>, patch: http.Patch<Settings>) -> Device {
-  claim before save(_, at, device, settings, measurements) {
+  claim before save(_, at, device, settings, measurements, trims) {
     last lock(_, at, id) returned device
       and last measurements_of(_, at, device.id) returned measurements
       and every each in measurements { each.has_code_in(settings.trim()) }
+      and last trims_of(_, at, device.id) returned trims
+      and every each in trims { settings.trim().has(each.code) }
   }
 
-  claim before save(_, _, device, settings, _) {
+  claim before save(_, _, device, settings, _, _) {
     last http.Patch<Settings>.applied_to(_, device.settings.value) returned settings
   }
 
@@ -72,13 +80,14 @@ pub fn change(edit tx: Tx, site: Site, id: Id<Devices>, patch: http.Patch<Settin
     }
   }
 
-  for recorded in trims_of(edit tx, site, saved.id) {
+  trims = trims_of(edit tx, site, saved.id)
+  for recorded in trims {
     if settings.refusal(recorded.age_days, recorded.code, today()) is some(misfit) {
       fail error.conflict(device.reason_for_trim(misfit), code: misfit.code)
     }
   }
 
-  save(edit tx, site, saved, settings, measurements)
+  save(edit tx, site, saved, settings, measurements, trims)
 }
 
 fn check_settings(edit tx: Tx, site: Site, id: Id<Devices>, settings: Settings) {
@@ -224,16 +233,18 @@ fn schedule_refit(edit tx: Tx, site: Site, id: Id<Devices>, next: Moment) {
 }
 
 fn refit(edit tx: Tx, site: Site, saved: Device) -> Device {
-  claim before save(_, at, device, _, measurements) {
+  claim before save(_, at, device, _, measurements, trims) {
     last measurements_of(_, at, device.id) returned measurements
+      and last trims_of(_, at, device.id) returned trims
   }
 
   claim if succeeds {
-    last save(_, site, saved, saved.settings.value, _) returned result
+    last save(_, site, saved, saved.settings.value, _, _) returned result
   }
 
   measurements = measurements_of(edit tx, site, saved.id)
-  save(edit tx, site, saved, saved.settings.value, measurements)
+  trims = trims_of(edit tx, site, saved.id)
+  save(edit tx, site, saved, saved.settings.value, measurements, trims)
 }
 
 // Floats that are added in another order can round another way, so the order is fixed.
@@ -262,23 +273,35 @@ fn save(
   saved: Device,
   settings: Settings,
   measurements: [Measurement],
+  trims: [RecordedTrim],
 ) -> Device {
   claim never uses Db.write except [db.Tx.save]
   claim before db.Tx.save<Devices, sql.OneOwner, Device>(_, _, _, row) {
     row.id == saved.id
       and row.settings.value == settings
       and last today returned day
-      and is_forecast_from(row, measurements, day)
+      and is_worked_out_from(row, measurements, trims, day)
   }
 
   claim if succeeds {
     db.Tx.save<Devices, sql.OneOwner, Device>(_, _, saved, result) returned _
   }
 
-  fresh = forecast.of(settings, measurements, today())
-  changed = Device { id: saved.id, settings: Flat(settings), forecast: Flat(fresh) }
+  changed = work_out(saved.id, settings, measurements, trims, today())
   tx.save(access.writable_devices(site), saved, changed)
   changed
+}
+
+fn work_out(
+  id: Id<Devices>,
+  settings: Settings,
+  measurements: [Measurement],
+  trims: [RecordedTrim],
+  day: time.Date,
+) -> Device {
+  advice = forecast.of(settings, measurements, day)
+  ahead = outlook.of(settings, measurements, trims, advice, day)
+  Device { id, settings: Flat(settings), forecast: Flat(advice), outlook: Flat(ahead) }
 }
 
 fn today() -> time.Date { time.date(Clock.now()) }
@@ -290,8 +313,16 @@ fn random_id() -> uuid.Uuid { uuid.v4(Random.bytes(16)) }
 
 // ## Terms for the claims
 
-spec fn is_forecast_from(device: Device, measurements: [Measurement], day: time.Date) -> Bool {
-  device.forecast.value == forecast.of(device.settings.value, measurements, day)
+spec fn is_worked_out_from(
+  device: Device,
+  measurements: [Measurement],
+  trims: [RecordedTrim],
+  day: time.Date,
+) -> Bool {
+  settings = device.settings.value
+  device.forecast.value == forecast.of(settings, measurements, day)
+    and device.outlook.value
+      == outlook.of(settings, measurements, trims, device.forecast.value, day)
 }
 
 // Nothing in it is a guess: its sender gave the code, or said that there was none.

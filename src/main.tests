@@ -642,6 +642,189 @@ test "a range that's narrowed as a trim is put lets just one of them through" {
   })
 }
 
+// ## How long a trim lasts
+
+// Returns current_code, error_today_ppb, retrim_on, trim_state, lasting_code and
+// crystal_runs_out_on. A date is given as the days from the scene's first.
+fn outlook_in(shown: Reply) -> Text {
+  [
+    "current_code", "error_today_ppb", "retrim_on", "trim_state", "lasting_code",
+    "crystal_runs_out_on",
+  ]
+    .map(field => {
+      value = shown.json_at(field)
+      date = time.Date.parse(value.trim_chars("\"")) else return copy value.trim_chars("\"")
+      "day:{time.days_between(time.Date { year: 2027, month: 3, day: 1 }, date)}"
+    })
+    .join(" ")
+}
+
+test "the outlook follows the trim that's put, and the advice doesn't" {
+  with_server(() => {
+    ann = at_new_site("Oslo")
+    path = add_aging(ann)
+    expect outlook_in(ann.get(path)) == "null null null unknown -8 null"
+
+    for (code, expected) in [
+      (-9, "-9 -20.000 day:0 out -8 null"),
+      (-7, "-7 0.000 day:299 due -8 null"),
+      (-8, "-8 -10.000 day:1159 good -8 null"),
+    ] {
+      expect outlook_in(put_trim(ann, path, 99, code)) == expected
+      shown = ann.get(path)
+      expect outlook_in(shown) == expected and shown.int_at("measurement_count") == 2
+      expect figures(shown) == "30.000 8.686 90.000 -9 119 false"
+    }
+
+    expect trims(ann, path) == [(99, -8)]
+  })
+}
+
+test "the outlook follows the tolerance, and the advice doesn't" {
+  with_server(() => {
+    ann = at_new_site("Oslo")
+    path = add_aging(ann)
+    _ = put_trim(ann, path, 99, -8)
+    for (tolerance, expected) in [
+      ("10", "-8 -10.000 day:901 good -8 null"),
+      ("9.999", "-8 -10.000 day:0 out -7 null"),
+      ("50", "-8 -10.000 null good -9 null"),
+      ("null", "-8 -10.000 null unknown null null"),
+    ] {
+      patched = ann.patch(path, json.object().raw("tolerance_ppb", tolerance).finish())
+      expect outlook_in(patched) == expected
+      expect figures(patched) == "30.000 8.686 90.000 -9 119 false"
+    }
+
+    expect ann.patch(path, `{"tolerance_ppb": 0}`).status() == 400
+  })
+}
+
+test "a trim is only due if it runs out before the day of the next visit" {
+  with_server(() => {
+    ann = at_new_site("Oslo")
+    path = add_aging(ann)
+    _ = put_trim(ann, path, 99, -7)
+    for (interval, state) in [(299, "good"), (300, "due")] {
+      patched = ann.patch(path, json.object().int("visit_interval_days", interval).finish())
+      expect outlook_in(patched) == "-7 0.000 day:299 {state} -8 null"
+    }
+  })
+}
+
+test "the current code is the latest trim's, unless a later measurement has another" {
+  with_server(() => {
+    ann = at_new_site("Oslo")
+    path = add_aging(ann)
+    stale = "null null null unknown -8 null"
+    expect outlook_in(put_trim(ann, path, 9, -5)) == "-5 20.000 day:0 out -8 null"
+    expect outlook_in(put_trim(ann, path, 9, -4)) == stale
+
+    good = "-8 -10.000 day:1159 good -8 null"
+    expect outlook_in(put_trim(ann, path, 99, -8)) == good
+    expect trims(ann, path) == [(9, -4), (99, -8)]
+
+    untrimmed = measure(ann, path, 100, 70).text_at("measurement.id")
+    expect ann.get(path).json_at("current_code") == "null"
+    _ = ann.delete("{path}/measurements/{untrimmed}")
+    expect outlook_in(ann.get(path)) == good
+
+    expect ann.delete("{path}/trims/99").status() == 204
+    expect outlook_in(ann.get(path)) == stale
+    expect ann.delete("{path}/trims/99").status() == 404
+  })
+}
+
+test "a narrower range runs out sooner" {
+  with_server(() => {
+    ann = at_new_site("Oslo")
+    path = add_aging(ann)
+    for (lowest, ending, mark) in [
+      (-10, "-8 day:3063", "false"),
+      (-8, "-8 day:217", "true"),
+      (-5, "null day:0", "true"),
+    ] {
+      patched = ann.patch(path, json.object().int("lowest_code", lowest).finish())
+      expect outlook_in(patched) == "null null null unknown {ending}"
+      expect patched.json_at("needs_new_crystal") == mark
+    }
+  })
+}
+
+test "a flat curve can show that a trim is out but not that it's good, and no curve shows neither" {
+  with_server(() => {
+    ann = at_new_site("Oslo")
+    flat = add_measured(ann, tolerating("12"), [(99, 70, none)])
+    expect outlook_in(put_trim(ann, flat, 99, -7)) == "-7 0.000 null unknown -7 null"
+    expect outlook_in(put_trim(ann, flat, 99, -5)) == "-5 20.000 day:0 out -7 null"
+
+    unmeasured = add_measured(ann, tolerating("12").replace("young", "new"), [])
+    expect outlook_in(put_trim(ann, unmeasured, 99, -5)) == "-5 null null unknown null null"
+  })
+}
+
+fn with_trimmed_fleet() -> TestClient {
+  ann = at_new_site("Oslo")
+  for (serial, code) in [("A", -8), ("B", -7), ("C", -9)] {
+    _ = put_trim(ann, add_aging(ann, serial), 99, code)
+  }
+
+  _ = add_aging(ann, "D")
+  ann
+}
+
+test "a round is planned by state and by the day that each trim runs out" {
+  with_server(() => {
+    ann = with_trimmed_fleet()
+    expect found(ann, `trim_state = "out" or trim_state = "due"`, sort: "retrim_on") == "C B"
+    expect found(ann, sort: "retrim_on") == "C B A D"
+    expect found(ann, sort: "trim_state") == "B A C D"
+  })
+}
+
+test "a trim goes out of tolerance overnight" {
+  with_server(() => {
+    ann = at_new_site("Oslo")
+    path = add_aging(ann)
+    _ = put_trim(ann, path, 99, -7)
+    for (days, expected) in [
+      (298, "-7 11.998 day:299 due -9 null"),
+      (1, "-7 12.019 day:299 out -9 null"),
+      (1, "-7 12.041 day:300 out -9 null"),
+    ] {
+      stay_off_for(day * days)
+      wait(5s)
+      expect outlook_in(ann.get(path)) == expected
+    }
+  })
+}
+
+test "a device that was saved before there were trims gets its outlook at its next refit" {
+  before_tolerances = database.Migrations.steps[..11]
+  test_db.run(main, before_tolerances, inserts: [steep_rows], () => {
+    ann = sign_in(add_technician(1, "Ann"))
+    path = "/devices/00000000-0000-4000-8000-000000000001"
+    expect ann.get(path).json_at("tolerance_ppb") == "null"
+    expect outlook_in(ann.get(path)) == "null null null unknown null null"
+    by_hand("update measurement set offset_ppb = 7000")
+
+    stay_off_for(day)
+    wait(5s)
+    expect outlook_in(ann.get(path)) == "null null null unknown null day:1"
+  })
+}
+
+test "of trims that are put at once, the one that's kept is the current one" {
+  with_server(() => {
+    ann = at_new_site("Oslo")
+    path = add_aging(ann)
+    statuses =
+      simulate(only: [], () => tasks.map_index(3, i => put_trim(ann, path, 99, -7 - i).status()))
+    expect statuses == [200, 200, 200]
+    expect trims(ann, path) == [(99, ann.get(path).int_at("current_code"))]
+  })
+}
+
 // ## Searching
 
 // Returns a technician whose site has these devices, beside a site with more of its own.
@@ -733,8 +916,12 @@ test "a filter or a sort order can name any field that a device shows" {
       \{"installed_on": "2025-01-01", "visit_interval_days": 1000, "trim_step_ppb": 2.5,
         "lowest_code": -100, "highest_code": 9, "tolerance_ppb": 30}
       """)
-    _ = ann.patch(add_device(ann, "strict"), `{"tolerance_ppb": 4.5}`)
     for (age, offset) in [(9, 50), (99, 70)] { _ = measure(ann, other, age, offset) }
+    _ = put_trim(ann, other, 99, -30)
+
+    strict = add_aging(ann, "strict")
+    _ = ann.patch(strict, `{"lowest_code": -10}`)
+    _ = put_trim(ann, strict, 99, -7)
 
     listed = json.parse(ann.get("/devices").body)
     for member in listed.at("items").item(0).entries() {

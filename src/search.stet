@@ -72,6 +72,12 @@ fn devices_table(site: Site) -> db_query.Table {
       column("recommended_code", :int),
       column("headroom", :int),
       column("needs_new_crystal", :bool),
+      column("current_code", :int),
+      column("error_today_ppb", :decimal),
+      column("retrim_on", :date),
+      column("trim_state", :text),
+      column("lasting_code", :int),
+      column("crystal_runs_out_on", :date),
     ],
     rule: filters.everything(),
   )
