@@ -971,12 +971,25 @@ test "the visit list has the site's devices, with the earliest visit first" {
     expect sheet.header("content-disposition").contains("visits.csv")
     expect cells_of(sheet).map(cells => cells.join(",")) == [
       "serial,next_visit_on,last_visit_on,predicted_for,predicted_offset_ppb,recommended_code,"
-        + "headroom,needs_new_crystal",
-      "new,2026-11-22,,2027-03-01,,,,false",
-      "slow,2026-12-02,2024-06-15,2027-03-01,-250.000,25,5,false",
-      "steady,2026-12-12,2024-06-25,2027-03-01,5.000,0,20,false",
-      "fast,2026-12-22,2024-07-05,2027-03-01,180.000,-18,2,false",
-      "worn,2027-01-01,2024-07-15,2027-03-01,210.000,-20,0,true",
+        + "headroom,needs_new_crystal,current_code,trim_state,retrim_on,lasting_code,"
+        + "crystal_runs_out_on",
+      "new,2026-11-22,,2027-03-01,,,,false,,unknown,,,",
+      "slow,2026-12-02,2024-06-15,2027-03-01,-250.000,25,5,false,,unknown,,,",
+      "steady,2026-12-12,2024-06-25,2027-03-01,5.000,0,20,false,,unknown,,,",
+      "fast,2026-12-22,2024-07-05,2027-03-01,180.000,-18,2,false,,unknown,,,",
+      "worn,2027-01-01,2024-07-15,2027-03-01,210.000,-20,0,true,,unknown,,,2027-03-01",
+    ]
+  })
+}
+
+test "the visit list ends with each device's trim, and doesn't go by it" {
+  with_server(() => {
+    sheet = with_trimmed_fleet().get("/visits.csv")
+    expect cells_of(sheet)[1..].map(cells => "{cells[0]} {cells.last_items(5).join(",")}") == [
+      "A -8,good,2030-05-03,-8,",
+      "B -7,due,2027-12-25,-8,",
+      "C -9,out,2027-03-01,-8,",
+      "D ,unknown,,-8,",
     ]
   })
 }

@@ -8,6 +8,7 @@ import server/http
 import server/sheets
 import server/verbs { Verbs }
 import ./access { Technician }
+import ./outlook { TrimState }
 import ./search { Search }
 import ./trim { Ppb }
 
@@ -22,6 +23,11 @@ data Visit is Csv, Row {
   recommended_code: Int?,
   headroom: Int?,
   needs_new_crystal: Bool,
+  current_code: Int?,
+  trim_state: TrimState,
+  retrim_on: Date?,
+  lasting_code: Int?,
+  crystal_runs_out_on: Date?,
 }
 
 // It takes the same search as the list of devices, but puts the earliest visit first by default.
