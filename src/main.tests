@@ -1253,7 +1253,7 @@ test "advice is saved at ties, at the ends of a range, and for the widest codes"
 }
 
 // ## A plain model
-// It's written from NOTES.md, and calls none of the server's code.
+// It's written from NOTES.md and the tickets, and calls none of the server's code.
 
 // Two devices are at one site, and the third is at another.
 type Slot = Int where 0 <= it <= 2
@@ -1271,6 +1271,9 @@ type Action =
   | unlog_oldest(Slot)
   | set_trim(Slot, step: Positive, Small, Small)
   | set_interval(Slot, Positive)
+  | set_tolerance(Slot, Positive?)
+  | record_trim(Slot, Visit, code: Small)
+  | delete_trim(Slot, Visit)
   | replace_crystal(Slot)
   | stay_off
 
@@ -1283,6 +1286,10 @@ const first_actions: List<Action> = [
   :log(0, 2, 30, 1),
   :log(1, 3, 20, none),
   :log(1, 4, 35, -1),
+  :set_tolerance(0, 1),
+  :record_trim(0, 2, -3),
+  :set_tolerance(1, 2),
+  :record_trim(1, 4, -3),
 ]
 
 data Reading { id: Text, age: Int, offset: Int, code: Int? }
@@ -1293,7 +1300,9 @@ data Model {
   step: Int = 10,
   lowest: Int = -20,
   highest: Int = 30,
+  tolerance: Int? = none,
   readings: List<Reading> = [],
+  trims: Map<Int, Int> = Map(),  // The code for each age.
 }
 
 fn Model.act(edit self, technician: TestClient, action: Action) {
@@ -1319,6 +1328,7 @@ fn Model.act(edit self, technician: TestClient, action: Action) {
       range = json.object().int("lowest_code", lowest).int("highest_code", highest)
       status = technician.patch(@path, range.int("trim_step_ppb", step).finish()).status()
       fits = @readings.all(reading => is_within(reading.code, lowest, highest))
+        and @trims.all((_, code) => is_within(code, lowest, highest))
       expect status == if fits { 200 } else { 409 }
       if fits { self = Model { ..self, step, lowest, highest } }
     }
@@ -1326,6 +1336,21 @@ fn Model.act(edit self, technician: TestClient, action: Action) {
       @interval = 300 * size
       body = json.object().int("visit_interval_days", @interval).finish()
       expect technician.patch(@path, body).status() == 200
+    }
+    :set_tolerance(_, size) => {
+      @tolerance = size.map(times => 6 * times)
+      body = json.object().put("tolerance_ppb", @tolerance).finish()
+      expect technician.patch(@path, body).status() == 200
+    }
+    :record_trim(_, visit, code) => {
+      fits = is_within(code, @lowest, @highest)
+      expect put_trim(technician, @path, visit_ages[visit], code).status()
+        == if fits { 200 } else { 400 }
+      if fits { @trims[visit_ages[visit]] = code }
+    }
+    :delete_trim(_, visit) => {
+      status = technician.delete("{@path}/trims/{visit_ages[visit]}").status()
+      expect status == if @trims.swap_remove(visit_ages[visit]) is none { 404 } else { 204 }
     }
     :replace_crystal(slot) => {
       expect technician.delete(@path).status() == 204
@@ -1339,8 +1364,12 @@ fn is_within(code: Int?, lowest: Int, highest: Int) -> Bool {
   code is not some(set) or lowest <= set <= highest
 }
 
+data Line { initial: F64, rate: F64, is_flat: Bool }
+
+fn Line.offset_at(self, age: Int) -> F64 { @initial + @rate * F64(age + 1).ln() }
+
 // The textbook's formula for a least-squares line.
-fn Model.offset_at(self, age: Int) -> F64 {
+fn Model.line(self) -> Line {
   points =
     @readings.map(one => (F64(one.age + 1).ln(), F64(one.offset - (one.code else 0) * @step)))
   (n, x, y) = (F64(points.size), points.sum(point => point.0), points.sum(point => point.1))
@@ -1349,22 +1378,88 @@ fn Model.offset_at(self, age: Int) -> F64 {
   (least, greatest) = (ages[0], ages[ages.size - 1])
   is_flat = least == greatest or 10 * (greatest - least) < greatest
   rate = if is_flat { 0.0 } else { (n * xy - x * y) / (n * xx - x * x) }
-  (y - rate * x) / n + rate * F64(age + 1).ln()
+  Line { initial: (y - rate * x) / n, rate, is_flat }
+}
+
+data Expected {
+  code: Int?,
+  error: F64? = none,
+  retrim_at: Int? = none,
+  state: Text = "unknown",
+  lasting_code: Int? = none,
+  runs_out_at: Int? = none,
+}
+
+fn Model.current_code(self) -> Int? {
+  age = try @trims.keys().max()
+  code = try @trims.get(age)
+  if @readings.any(one => one.age > age and (one.code else 0) != code) { none } else { code }
+}
+
+// It tries every code on every day. `today` and `due_at` are ages.
+fn Model.outlook(self, today: Int, due_at: Int, recommended: Int?) -> Expected {
+  var expected = Expected { code: @current_code() }
+  if @readings.is_empty() { return expected }
+
+  line = @line()
+  offsets = List.filled_by(
+    max(7_305, due_at - today) + 1,
+    days => (line.offset_at(today + days) * 1_000.0).round() / 1_000.0,
+  )
+  expected.error = expected.code.map(code => line.offset_at(today) + F64(code * @step))
+  expected.runs_out_at = offsets
+    .find_where(ppb => -ppb < F64(@lowest * @step) or -ppb > F64(@highest * @step))
+    .map(days => today + days)
+
+  tolerance = @tolerance else return expected
+  var best = (0, 0)
+  for code in @lowest..=@highest {
+    days = offsets.find_where(ppb => (ppb + F64(code * @step)).abs() > F64(tolerance))
+    rank = (days else offsets.size, -(code - (recommended else panic("it has a curve"))).abs())
+    if rank > best {
+      best = rank
+      expected.lasting_code = code
+    }
+
+    if code != expected.code { continue }
+    expected.retrim_at = days.map(ahead => today + ahead)
+    is_due = expected.retrim_at is some(age) and age < due_at
+    if days == 0 {
+      expected.state = "out"
+    } else if not line.is_flat {
+      expected.state = if is_due { "due" } else { "good" }
+    }
+  }
+
+  expected
 }
 
 fn Model.expect_shown(self, shown: Reply) {
   installed_on = time.Date { year: 2024, month: 6, day: 5 }
   last_age = @readings.map(one => one.age).max()
   due_at = (last_age else 0) + @interval
-  age = max(due_at, time.days_between(installed_on, time.date(Clock.now())))
+  today = time.days_between(installed_on, time.date(Clock.now()))
+  age = max(due_at, today)
+  outlook = @outlook(today, due_at, json.decode<Int?>(shown.json_at("recommended_code")))
   for (field, days) in [
     ("last_visit_on", last_age),
     ("next_visit_on", some(due_at)),
     ("predicted_for", some(age)),
+    ("retrim_on", outlook.retrim_at),
+    ("crystal_runs_out_on", outlook.runs_out_at),
   ] {
     expect json.decode<time.Date?>(shown.json_at(field))
         .map(on => time.days_between(installed_on, on))
       == days
+  }
+
+  expect json.decode<Int?>(shown.json_at("current_code")) == outlook.code
+  expect json.decode<Int?>(shown.json_at("lasting_code")) == outlook.lasting_code
+  expect shown.text_at("trim_state") == outlook.state
+  error = shown.json_at("error_today_ppb").to_float()
+  expect (error is none) == (outlook.error is none)
+  if (error, outlook.error) is (some(rounded), some(exact)) {
+    expect (rounded - exact).abs() < 0.000_501
   }
 
   expect shown.int_at("measurement_count") == @readings.size
@@ -1373,7 +1468,7 @@ fn Model.expect_shown(self, shown: Reply) {
 
   // The code is chosen for the offset as it's shown, which is rounded to three places.
   ppb = offset else return
-  expect (ppb - @offset_at(age)).abs() < 0.000_501
+  expect (ppb - @line().offset_at(age)).abs() < 0.000_501
   var code = @lowest
   for other in @lowest..=@highest {
     if ((ppb + F64(other * @step)).abs(), other.abs())
@@ -1403,6 +1498,9 @@ test "every device agrees with a plain model, whatever is done to it and to the 
           | :unlog_oldest(slot)
           | :set_trim(slot, ..)
           | :set_interval(slot, _)
+          | :set_tolerance(slot, _)
+          | :record_trim(slot, ..)
+          | :delete_trim(slot, _)
           | :replace_crystal(slot) => models[slot].act(technicians[slot], action)
         :stay_off => {
           stay_off_for(day * 200)
@@ -1477,7 +1575,9 @@ test "a site's replies are the same whether or not another site has a device" {
     own = add_device(bo, "B-1")
     _ = worlds.secretly(owner: ann, outsiders: [bo, admin()], () => {
       added = with_key(ann).post("/devices", new_device("A-1"))
-      _ = measure(ann, "/devices/{added.text_at("id")}", 9, 200)
+      path = "/devices/{added.text_at("id")}"
+      _ = measure(ann, path, 9, 200)
+      _ = put_trim(ann, path, 9, -20)
       added
     })
 
