@@ -68,6 +68,13 @@ pub fn of(settings: Settings, measurements: [Measurement], today: Date) -> Forec
       )
   }
 
+  // The outlook follows that same curve.
+  claim result.predicted_offset_ppb == curve_of(settings.trim(), measurements).map(
+    curve => rounded(
+      curve.offset_at(time.days_between(settings.installed_on, result.predicted_for))
+    )
+  )
+
   last_age = measurements.map(each => each.age_days).max()
   next_visit_on = date_at(settings, (last_age else 0) + settings.visit_interval_days)
   predicted_for = if next_visit_on < today { today } else { next_visit_on }
@@ -92,6 +99,19 @@ pub fn of(settings: Settings, measurements: [Measurement], today: Date) -> Forec
     headroom: range.headroom(advice.code),
     needs_new_crystal: advice.needs_new_crystal,
   }
+}
+
+// A forecast is never given the trims, and this shows that it ignores the tolerance.
+pub proof fn tolerance_changes_no_advice(
+  settings: Settings,
+  tolerance_ppb: trim.Tolerance?,
+  measurements: [Measurement],
+  today: Date,
+) {
+  require measurements.all(each => each.has_code_in(settings.trim()))
+
+  claim of(Settings { ..settings, tolerance_ppb }, measurements, today)
+    == of(settings, measurements, today)
 }
 
 // This is the curve before its figures are rounded.
@@ -139,7 +159,7 @@ spec fn follows_visit_rules(
     and forecast.predicted_for == if is_overdue { today } else { forecast.next_visit_on }
 }
 
-spec fn age_on(settings: Settings, day: Date) -> Int {
+pub spec fn age_on(settings: Settings, day: Date) -> Int {
   time.days_between(settings.installed_on, day)
 }
 

@@ -37,6 +37,29 @@ pub fn of(
   require measurements.all(each => each.has_code_in(settings.trim()))
   require trims.all(each => settings.trim().has(each.code))
 
+  claim is_current_code(measurements, trims, result.current_code)
+  claim match course_of(settings, measurements, advice, today) {
+    some(ahead) => follows_course(settings, advice, ahead, result)
+    none => result == Outlook { current_code: result.current_code }
+  }
+
+  claim follows_state_rules(settings, measurements, advice, result)
+
+  // Nobody is told to leave a device that's out of tolerance, or will be before its next visit.
+  claim if result.trim_state == :good {
+    course_of(settings, measurements, advice, today) is some(ahead)
+      and settings.tolerance_ppb is some(tolerance)
+      and result.current_code is some(code)
+      and if ahead.never_turns_back() and advice.next_visit_on <= advice.predicted_for {
+        every age in ahead.first..max(
+          ahead.first + 1,
+          forecast.age_on(settings, advice.next_visit_on),
+        ) {
+          trim.is_within(settings.trim(), tolerance, ahead.units_at(age), code)
+        }
+      }
+  }
+
   range = settings.trim()
   var outlook = Outlook { current_code: current_code(measurements, trims) }
   ahead = course_of(settings, measurements, advice, today) else return outlook
@@ -61,6 +84,8 @@ pub fn of(
 
 // A later measurement with another code shows that someone changed it and didn't say so.
 fn current_code(measurements: [Measurement], trims: [RecordedTrim]) -> Code? {
+  claim is_current_code(measurements, trims, result)
+
   latest = try trims.max_by(each => each.age_days)
   is_stale = measurements.any(
     each => each.age_days > latest.age_days and (each.trim_code else 0) != latest.code
@@ -74,6 +99,15 @@ fn course_of(
   advice: Forecast,
   today: Date,
 ) -> Course? {
+  require measurements.all(each => each.has_code_in(settings.trim()))
+
+  claim (result is none) == measurements.is_empty()
+  claim if result is some(ahead) {
+    identical(some(ahead.curve), forecast.curve_of(settings.trim(), measurements))
+      and ahead.first == max(forecast.age_on(settings, today), 0)
+      and ahead.last == max(ahead.first + 7_305, forecast.age_on(settings, advice.predicted_for))
+  }
+
   curve = try forecast.curve_of(settings.trim(), measurements)
 
   // A device that's installed tomorrow begins then.
@@ -84,6 +118,10 @@ fn course_of(
 
 // A rate of 0 doesn't tell, since a long span can give one too.
 fn has_span(measurements: [Measurement]) -> Bool {
+  claim result
+    == (measurements.any(each => each.age_days > 0)
+      and not aging.spans_under_a_tenth(measurements.map(each => each.age_days)))
+
   ages = measurements.map(each => each.age_days)
   ages.min() is some(least) and ages.max() is some(greatest) and aging.shows_aging(least, greatest)
 }
@@ -94,4 +132,71 @@ table state(is_out: Bool, has_span: Bool, is_due: Bool) -> TrimState {
   false | false | _     => :unknown
   false | true  | true  => :due
   false | true  | false => :good
+}
+
+// ## The rules
+
+spec fn is_current_code(measurements: [Measurement], trims: [RecordedTrim], code: Code?) -> Bool {
+  if trims.is_empty() { return code is none }
+  any latest in trims {
+    (every other in trims { other.age_days <= latest.age_days })
+      and if is_confirmed(measurements, latest) { code == some(latest.code) } else { code is none }
+  }
+}
+
+spec fn is_confirmed(measurements: [Measurement], latest: RecordedTrim) -> Bool {
+  every each in measurements {
+    each.age_days <= latest.age_days or (each.trim_code else 0) == latest.code
+  }
+}
+
+spec fn follows_course(
+  settings: Settings,
+  advice: Forecast,
+  ahead: Course,
+  outlook: Outlook,
+) -> Bool {
+  range = settings.trim()
+  has_error = match outlook.current_code {
+    some(code) => outlook.error_today_ppb is some(error)
+      and error.units == ahead.units_at(ahead.first) + code * range.step.units
+    none => outlook.error_today_ppb is none
+  }
+
+  has_retrim_day = match (settings.tolerance_ppb, outlook.current_code) {
+    (some(tolerance), some(code)) =>
+      course.is_retrim_day(ahead, range, tolerance, code, age_of(settings, outlook.retrim_on))
+    else => outlook.retrim_on is none
+  }
+
+  has_lasting_code = match settings.tolerance_ppb {
+    some(tolerance) => advice.recommended_code is some(recommended)
+      and course.is_lasting_code(ahead, range, tolerance, recommended, outlook.lasting_code)
+    none => outlook.lasting_code is none
+  }
+
+  has_error
+    and has_retrim_day
+    and has_lasting_code
+    and course.is_run_out_day(ahead, range, age_of(settings, outlook.crystal_runs_out_on))
+}
+
+spec fn age_of(settings: Settings, day: Date?) -> Int? {
+  if day is some(date) { forecast.age_on(settings, date) } else { none }
+}
+
+// There's an error just if there's a current code and a curve.
+spec fn follows_state_rules(
+  settings: Settings,
+  measurements: [Measurement],
+  advice: Forecast,
+  outlook: Outlook,
+) -> Bool {
+  tolerance = settings.tolerance_ppb else return outlook.trim_state == :unknown
+  error = outlook.error_today_ppb else return outlook.trim_state == :unknown
+  if error.units.abs() > tolerance.units { return outlook.trim_state == :out }
+  if not has_span(measurements) { return outlook.trim_state == :unknown }
+
+  is_due = outlook.retrim_on is some(day) and time.days_between(day, advice.next_visit_on) > 0
+  outlook.trim_state == if is_due { :due } else { :good }
 }

@@ -106,3 +106,17 @@ pub spec fn is_beyond_range(trim: Trim, desired: Int) -> Bool {
 pub spec fn is_within(trim: Trim, tolerance: Tolerance, offset: Int, code: Int) -> Bool {
   (offset + code * trim.step.units).abs() <= tolerance.units
 }
+
+// If both ends of a range suit one offset, every offset that's in its reach has a code.
+pub proof fn leaves_no_gap(trim: Trim, tolerance: Tolerance, suited: Int, offset: Int) {
+  require is_within(trim, tolerance, suited, trim.lowest)
+  require is_within(trim, tolerance, suited, trim.highest)
+  require offset + trim.highest * trim.step.units >= -tolerance.units
+  require offset + trim.lowest * trim.step.units <= tolerance.units
+
+  claim any code in trim.lowest..=trim.highest { is_within(trim, tolerance, offset, code) }
+
+  spec least = max(trim.lowest, (-tolerance.units - offset).ceil_div(trim.step.units))
+  prove trim.lowest == trim.highest or trim.step.units <= 2 * tolerance.units
+  prove least <= trim.highest and is_within(trim, tolerance, offset, least)
+}
