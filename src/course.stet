@@ -81,6 +81,7 @@ fn Course.first_outside(self, least: Ppb, most: Ppb) -> Int? {
 
   var inside = @first, outside = @last
   while outside - inside > 1 {
+    // The offset leaves the bounds between these two days.
     invariant @first <= inside < outside <= @last
     invariant least.units <= @units_at(inside) <= most.units
     invariant not (least.units <= @units_at(outside) <= most.units)
@@ -95,7 +96,7 @@ fn Course.first_outside(self, least: Ppb, most: Ppb) -> Int? {
 // ## The rules
 // Offsets are in thousandths of a part per billion.
 
-// `offset_at` panics where this gives 0.
+// This is `offset_at` for claims, which need a value even where that would panic.
 pub spec fn Course.units_at(self, age: Int) -> Int {
   if age < 0 { return 0 }
   (Ppb.from_float(@curve.offset_at(age), :half_even) else 0).units

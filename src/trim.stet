@@ -115,8 +115,4 @@ pub proof fn leaves_no_gap(trim: Trim, tolerance: Tolerance, suited: Int, offset
   require offset + trim.lowest * trim.step.units <= tolerance.units
 
   claim any code in trim.lowest..=trim.highest { is_within(trim, tolerance, offset, code) }
-
-  spec least = max(trim.lowest, (-tolerance.units - offset).ceil_div(trim.step.units))
-  prove trim.lowest == trim.highest or trim.step.units <= 2 * tolerance.units
-  prove least <= trim.highest and is_within(trim, tolerance, offset, least)
 }
