@@ -2,20 +2,12 @@
 """Runs the built server on a large site, with many technicians writing at once."""
 import csv, http.client, io, json, math, os, subprocess, time, urllib.parse
 from concurrent.futures import ThreadPoolExecutor
-from contextlib import contextmanager
 
-from service import call, new_technician, running_server, send, sql, wait_until
+from service import call, load_measurements, new_technician, running_server, send, sql, timed, wait_until
 
 DEVICES = 100_000
 MAX_MEASUREMENTS = 10_000
 FAILING_REFITS = 3_000
-
-
-@contextmanager
-def timed(what):
-    start = time.monotonic()
-    yield
-    print(f"{what}: {time.monotonic() - start:.2f} s", flush=True)
 
 
 def add_device(token, serial):
@@ -49,17 +41,7 @@ def writers_at_once(token):
 
 def most_measurements(token):
     device = add_device(token, "watched")
-    sql(f"""
-        insert into measurement (id, site_id, device_id, age_days, offset_ppb)
-        select gen_random_uuid(), site_id, id, age, 5 + 20 * ln(1 + age)
-        from device, generate_series(1, {MAX_MEASUREMENTS - 1}) age where id = '{device}';
-        update device set measurement_count = {MAX_MEASUREMENTS - 1},
-          last_visit_on = installed_on + {MAX_MEASUREMENTS - 1},
-          next_visit_on = installed_on + {MAX_MEASUREMENTS - 1} + visit_interval_days,
-          predicted_for = installed_on + {MAX_MEASUREMENTS - 1} + visit_interval_days,
-          initial_offset_ppb = 0, aging_rate_ppb = 0, predicted_offset_ppb = 0, predicted_drift_ppb = 0,
-          recommended_code = 0, headroom = 127
-        where id = '{device}'""")
+    load_measurements(device, MAX_MEASUREMENTS - 1)
 
     path, last = f"/devices/{device}/measurements", untrimmed(0, 5)
     with timed(f"a fit of {MAX_MEASUREMENTS} measurements"):

@@ -30,6 +30,28 @@ def sql(statement):
     return subprocess.run(command, check=True, capture_output=True, text=True).stdout.strip()
 
 
+def load_measurements(device, count):
+    """Saves one a day of 5 + 20 ln(1 + age), with a forecast that only has to pass the database's checks."""
+    sql(f"""
+        insert into measurement (id, site_id, device_id, age_days, offset_ppb)
+        select gen_random_uuid(), site_id, id, age, 5 + 20 * ln(1 + age)
+        from device, generate_series(1, {count}) age where id = '{device}';
+        update device set measurement_count = {count},
+          last_visit_on = installed_on + {count},
+          next_visit_on = installed_on + {count} + visit_interval_days,
+          predicted_for = installed_on + {count} + visit_interval_days,
+          initial_offset_ppb = 0, aging_rate_ppb = 0, predicted_offset_ppb = 0, predicted_drift_ppb = 0,
+          recommended_code = 0, headroom = 127
+        where id = '{device}'""")
+
+
+@contextmanager
+def timed(what):
+    start = time.monotonic()
+    yield
+    print(f"{what}: {time.monotonic() - start:.2f} s", flush=True)
+
+
 def wait_until(condition):
     deadline = time.monotonic() + 120
     while not condition():

@@ -1,0 +1,68 @@
+#!/usr/bin/env python3
+"""Runs the built server on a device with the most trims and measurements, and the widest range."""
+import datetime, json, math
+
+from service import call, load_measurements, new_technician, running_server, send, sql, timed
+
+MAX_AGE = 36_525
+MAX_MEASUREMENTS = 10_000
+INSTALLED_ON = datetime.date(1900, 1, 1)
+
+
+def add_device(token):
+    device = call(token, "/devices", {
+        "serial": "largest", "installed_on": str(INSTALLED_ON), "visit_interval_days": MAX_AGE,
+        "trim_step_ppb": 10, "lowest_code": -128, "highest_code": 127,
+    })["id"]
+    load_measurements(device, MAX_MEASUREMENTS)
+    sql(f"insert into device_trim select site_id, id, age, -1 from device, generate_series(0, {MAX_AGE - 1}) age")
+    return f"/devices/{device}"
+
+
+def offset_on(date):
+    return 5 + 20 * math.log(1 + (datetime.date.fromisoformat(date) - INSTALLED_ON).days)
+
+
+def lasting_code_is_set(token, path):
+    widest = {"trim_step_ppb": 0.001, "lowest_code": -2**31, "highest_code": 2**31 - 1, "tolerance_ppb": 1}
+    with timed("a patch"):
+        status, text = send(token, path, widest, "PATCH")
+    assert status == 200, text
+
+    lasting = json.loads(text)["lasting_code"]
+    with timed("the last trim"):
+        status, text = send(token, f"{path}/trims/{MAX_AGE}", {"code": lasting}, "PUT")
+    shown = json.loads(text)
+    assert (status, shown["current_code"], shown["trim_state"]) == (200, lasting, "good"), text
+
+    # It begins at one edge of the tolerance, and runs out at the other.
+    assert shown["error_today_ppb"] == -1, text
+    assert abs(offset_on(shown["retrim_on"]) + lasting / 1000 - 1) < 0.002, text
+
+
+def every_trim_is_listed(token, path):
+    ages, after = [], ""
+    with timed("every page of trims"):
+        while after is not None:
+            page = call(token, f"{path}/trims?after={after}")
+            ages += [trim["age_days"] for trim in page["items"]]
+            after = page.get("next")
+    assert ages == list(range(MAX_AGE + 1))
+
+
+def trims_are_deleted(token, path):
+    with timed("deleting a trim"):
+        assert send(token, f"{path}/trims/{MAX_AGE}", method="DELETE")[0] == 204
+    assert call(token, path)["trim_state"] == "out"
+
+    with timed("deleting the device"):
+        assert send(token, path, method="DELETE")[0] == 204
+    assert sql("select count(*) from device_trim") == "0"
+
+
+with running_server():
+    oslo = new_technician("Oslo")
+    largest = add_device(oslo)
+    lasting_code_is_set(oslo, largest)
+    every_trim_is_listed(oslo, largest)
+    trims_are_deleted(oslo, largest)
