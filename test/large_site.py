@@ -62,12 +62,13 @@ def most_devices(token):
     sql(f"""
         alter table device disable trigger user;
         insert into device
-        select (jsonb_populate_record(device, jsonb_build_object(
+        select copied.*
+        from device, generate_series(2, {DEVICES}) n, jsonb_populate_record(device, jsonb_build_object(
           'id', gen_random_uuid(), 'serial', 'copy-' || n,
           'predicted_offset_ppb', n / 1000.0, 'predicted_drift_ppb', n / 1000.0,
           'trim_step_ppb', n / 1000.0, 'recommended_code', -1, 'headroom', 127,
-          'refit_at', now() + interval '1 day'))).*
-        from device, generate_series(2, {DEVICES}) n where id = '{device}';
+          'refit_at', now() + interval '1 day')) copied
+        where device.id = '{device}';
         alter table device enable trigger user;
         analyze""")
 
