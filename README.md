@@ -2,7 +2,8 @@
 
 An HTTP service on Postgres. Technicians log their devices' frequency offsets, and it fits each
 crystal's aging, predicts the offset at the next visit, and recommends the trim code that best
-cancels it. Each site sees only its own devices.
+cancels it. Given a tolerance and the code that was left set, it also says when each trim runs out.
+Each site sees only its own devices.
 
 ## Running it
 
@@ -37,6 +38,37 @@ code is -9.
 Every measurement has to give `trim_code`, or it gets 400. That's the code that was set as it was taken,
 which has to be in the device's range, or `null` if there was no correction, whatever the range.
 
+## Planning a round
+
+Give each device a `tolerance_ppb`, which is how far off it may run. At each visit, measure it, set a
+code, and record that code under the device's age:
+
+    api $ann /devices/$id -X PATCH --json '{"tolerance_ppb": 12}'
+    api $ann /devices/$id/trims/99 -X PUT --json '{"code": -8}'
+
+Then fetch the devices that are out of tolerance, or will be before their next visit, most urgent first:
+
+    api $ann /visits.csv -G --data-urlencode 'filter=trim_state = "out" or trim_state = "due"' -d sort=retrim_on
+
+The state alone leaves some out. A device whose visit is overdue is never `due`, and one that's `unknown`
+needs a tolerance, a recorded trim or more measurements. For all that a round has to reach by some date:
+
+    api $ann /visits.csv -G -d sort=retrim_on,next_visit_on --data-urlencode \
+      'filter=retrim_on <= 2027-06-30 or next_visit_on <= 2027-06-30 or trim_state = "unknown"'
+
+Take a new crystal for any whose `crystal_runs_out_on` comes before you'll be back.
+
+**Which code to set.** Set `lasting_code` if the device has to be within tolerance from the day you
+leave it. `recommended_code` is the best for the day of the next visit, so it can leave a young crystal
+far off until then. At 99 days old, the example's device is 20 ppb off with the recommended -9, while
+the lasting -8 keeps it within 12 ppb for over three years. Set `recommended_code` if only the accuracy
+around the next visit matters, or there's no tolerance. If a measured device has a tolerance and no
+lasting code, no code in its range is good enough today.
+
+**Leave a margin.** These dates are only as good as the curve, which knows nothing of noise or
+temperature. Aging slows, so a small error in the curve can move a date by months, and a lasting code may
+start at the very edge of the tolerance. So give a tolerance that's tighter than the device really needs.
+
 ## Routes
 
 | Caller | Route | |
@@ -45,10 +77,12 @@ which has to be in the device's range, or `null` if there was no correction, wha
 | | `POST`, `GET /sites/:id/technicians` | Takes a `name` |
 | | `POST /technicians/:id/token` | A new token, which ends the last one |
 | | `DELETE /technicians/:id` | |
-| Technician | `POST /devices` | Takes the six settings in the example |
-| | `GET`, `PATCH`, `DELETE /devices/:id` | A patch may have any of the settings |
+| Technician | `POST /devices` | Takes the six settings in the example, and may have `tolerance_ppb` |
+| | `GET`, `PATCH`, `DELETE /devices/:id` | A patch may have any of the settings. A null removes the tolerance |
 | | `POST`, `GET /devices/:id/measurements` | Takes `age_days`, `offset_ppb` and `trim_code` |
 | | `DELETE /devices/:id/measurements/:measurement` | |
+| | `PUT`, `DELETE /devices/:id/trims/:age_days` | Takes the `code` that was left set, replaces any trim of that age, and replies with the device |
+| | `GET /devices/:id/trims` | Each `age_days` and `code`, by age |
 | | `GET /devices?filter=&sort=` | The matches, and their `total` |
 | | `GET /visits.csv?filter=&sort=` | All of the matches as a sheet, by default with the earliest visit first |
 | Anyone | `GET /healthz` | Whether the server is up. It doesn't ask the database |
@@ -73,6 +107,17 @@ them, as in `last_visit_on < 2027-01-01 or needs_new_crystal` and `-predicted_dr
 | `recommended_code` | The code for which code × step comes nearest to cancelling that offset |
 | `headroom` | How many codes lie beyond that one, up to the nearer end of the range |
 | `needs_new_crystal` | Whether cancelling the offset takes more than the range has |
+| `current_code` | The code of the trim with the greatest age. It's null if a measurement of a greater age has another `trim_code`, counting null as 0 |
+| `error_today_ppb` | Today's offset plus that code's correction. It's within tolerance if its size is at most `tolerance_ppb` |
+| `retrim_on` | The first day, from today on, when the current code isn't within tolerance |
+| `trim_state` | The first that applies: `unknown` without a tolerance, current code or curve, `out` if it isn't within tolerance today, `unknown` if the curve is flat for want of a span, `due` if `retrim_on` is before `next_visit_on`, or `good`. It sorts as text |
+| `lasting_code` | The code in range that's within tolerance today and stays so longest. Of several, the nearest to `recommended_code` |
+| `crystal_runs_out_on` | The first day, from today on, when cancelling the offset takes more than the range has |
+
+For those last six, a day's offset is the curve's value, rounded as the prediction is, and a device that's
+installed tomorrow takes that as today. They look ahead 7,305 days, or to `predicted_for` if that's later,
+and count anything beyond as never. A field is null for never, or if something that it needs is missing.
+The sheet ends with all of them but the error.
 
 ## The curve
 
@@ -105,23 +150,40 @@ That rule has two limits:
   the mean of all of those measurements.
 - If its logged codes are in range, working it out can only panic on a date past the year 9999, or a
   curve too large to save.
+- It's the same whatever the tolerance, and it's worked out without the trims.
 
 These proofs stop at the floating point. That a longer span gets the least-squares curve, a curve's value
 at an age, its rounding, and that it's never too large, are only tested.
 
+**Proved,** of the six fields on a device's trim:
+- The current code, today's error and the state are as the table above says. They and the other three
+  come from the same curve as the prediction, over the look-ahead that's given there.
+- The current code isn't within tolerance on `retrim_on`, and the range isn't enough on `crystal_runs_out_on`.
+- The lasting code is in range and within tolerance today. A device with a curve and a tolerance only
+  lacks one if no code is.
+
+The rest is proved for a curve whose rounded offsets only rise or only fall. That all curves do is only tested.
+- The current code is within tolerance on every day before `retrim_on`, and the range is enough on every
+  day before `crystal_runs_out_on`. If one is null for never, that holds to the end of the look-ahead.
+- Over the look-ahead, no code in range stays within tolerance longer than the lasting code, and none
+  that stays as long is nearer the recommended one.
+- A `good` device is within tolerance today, and on every day until its next visit.
+
 **Proved,** of the calls that the server makes:
-- Devices and measurements are only written by the functions that src/main.stet lists, whatever route
+- Devices, measurements and trims are only written by the functions that src/main.stet lists, whatever route
   or job is added.
 - Adding or removing a measurement is followed by a refit of that device. One that's added is inserted
   once, as it was sent, and the advice that comes back is that refit's.
+- Putting or deleting a trim is followed by a refit of that device. One that's put is inserted as it was
+  given, and the device that comes back is that refit's. That it replaces one of the same age is only tested.
 - A measurement is only stored if it was read from a request that gave its `trim_code`, as a code or
   `null`. That the JSON reader tells a null from a missing field is only tested.
 - A change of settings saves the patched settings, with a new forecast.
 - The nightly job saves a forecast for each device that it's given, unless it fails, and only then puts
   off the next refit. That it's given them all, and that the next is at midnight, are only tested.
-- The forecast that's saved is worked out from the settings that are saved with it, and from the
-  measurements that were just fetched for that one device.
-- A measurement is only logged, and settings are only changed, if the logged codes are in range.
+- The forecast and the six fields that are saved are worked out from the settings that are saved with
+  them, and from the measurements and trims that were just fetched for that one device.
+- A measurement or a trim is only saved, and settings are only changed, if their codes are in range.
 - A page of devices, its total and the sheet are asked of the rows of the caller's site.
 - No route builds a search without waiting for a turn. That each site has just two is only tested.
 
@@ -133,8 +195,10 @@ the right site, and that src/access.stet's rows are just that site's or that dev
   with its settings and predicted offset. It has all of those figures, or no measurements and none.
 - Its next visit is an interval after its last, and its prediction isn't for an earlier day.
 - Its count and last visit agree with its saved measurements, whose codes are all in its range.
+- Its trims' codes are in its range, and it has at most one trim of each age.
 
-The database doesn't check the curve or the predicted offset against the measurements.
+The database doesn't check the curve or the predicted offset against the measurements, or the six fields
+on a device's trim.
 
 **Only tested,** besides what's named above:
 - That nothing which a site is sent depends on another site's devices. Two scenes are each played in
@@ -143,9 +207,11 @@ The database doesn't check the curve or the predicted offset against the measure
 - That what's shown agrees with a plain model after any series of changes, and that nothing is lost
   when several technicians write at once.
 - That two readings never predict a change of over seven times their difference, at twice the later age.
+- That a trim in the future is refused, and that working out the six fields doesn't panic.
 - Searches on every field that a device shows, pages, and the sheet's cells.
 - That every device is refitted each midnight, even while others' refits fail.
 
 test/large_site.py runs the built server with 100,000 devices at one site, 10,000 measurements of one
 device, 3,000 refits that fail, and a flood of slow searches while another site works.
+test/largest_device.py gives one device 36,526 trims, 10,000 measurements and 2^32 codes.
 test/waiting_searches.py has searches wait too long for their turn, or until their technician is removed.

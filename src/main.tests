@@ -779,6 +779,9 @@ test "a round is planned by state and by the day that each trim runs out" {
     expect found(ann, `trim_state = "out" or trim_state = "due"`, sort: "retrim_on") == "C B"
     expect found(ann, sort: "retrim_on") == "C B A D"
     expect found(ann, sort: "trim_state") == "B A C D"
+
+    by_date = `retrim_on <= 2027-06-30 or next_visit_on <= 2027-06-30 or trim_state = "unknown"`
+    expect found(ann, by_date, sort: "retrim_on,next_visit_on") == "C D"
   })
 }
 
