@@ -2,9 +2,11 @@
 
 ## Open questions for the owner
 
-- Should an overdue device be able to be `due`? The state compares `retrim_on` with `next_visit_on`, as
-  the ticket says. Once that visit has passed, a device that leaves its tolerance tomorrow is `good`
-  today, and `out` tomorrow. So README.md plans a round by the dates too, and not by the state alone.
+- Should a `good` device get its current code as `lasting_code` even when another code lasts longer? The
+  ticket asks for it on every `good` device, but doesn't lift rule 12, so the rule is kept where they clash.
+  With a tolerance of 50, README.md's example is `good` with -5 set, which runs out in 3,063 days, while -9
+  outlasts the look-ahead. So its lasting code is still -9, and a technician who only compares the two
+  codes will retrim it. To give -5 there, rule 12 would have to leave out `good` devices.
 
 ## What must always hold
 
@@ -28,6 +30,10 @@
 12. No code in a device's range stays within tolerance longer than its `lasting_code`. Codes that last
     to the end of the look-ahead count as lasting equally long.
 13. Trims and tolerances never change a device's curve, visit dates, recommended code or mark.
+14. A lasting code is in its device's range, and within tolerance today.
+15. A `good` device's lasting code is its current code, if no other code lasts longer (rule 12). Every
+    other device has the lasting code that it would have with no trim recorded.
+16. An overdue device is never `due`, since its visit date already puts it at the top of the sheet.
 
 ## Other rules
 
@@ -66,6 +72,7 @@
   add it again, so that the old crystal's measurements stay out of the new curve.
 - The nightly refit begins at midnight UTC. If no server is running then, it begins when one starts.
 - A forecast that an earlier release saved stays until the device's next refit, that night at the latest.
-  Until then its `trim_state` is `unknown`, and the other five fields on its trim are null.
+  So does its lasting code. If that release had no trims, its `trim_state` is `unknown` until then, and the
+  other five fields on its trim are null.
 - A device whose refit fails keeps its last forecast, is logged, and is tried again until it succeeds.
   It holds up no others.
