@@ -167,6 +167,10 @@ pub spec fn is_lasting_code(
     }
 }
 
+pub spec fn is_outlasted(course: Course, range: Trim, tolerance: Tolerance, code: Int) -> Bool {
+  any other in range.lowest..=range.highest { outlasts(course, range, tolerance, other, code) }
+}
+
 // The code is within tolerance on every day from the first to this one.
 spec fn lasts(course: Course, range: Trim, tolerance: Tolerance, code: Int, until: Int) -> Bool {
   every age in course.first..=until { trim.is_within(range, tolerance, course.units_at(age), code) }

@@ -529,8 +529,9 @@ fn tolerating(ppb: Str) -> Text { young_device.replace("127", "127, \"tolerance_
 // ## Trims
 
 // Its offset is 70 today and 90 at its next visit, so its recommended code is -9.
-fn add_aging(technician: TestClient, serial: Str = "young") -> Text {
-  add_measured(technician, tolerating("12").replace("young", serial), [(9, 50, none), (99, 20, -5)])
+fn add_aging(technician: TestClient, serial: Str = "young", tolerance: Str = "12") -> Text {
+  settings = tolerating(tolerance).replace("young", serial)
+  add_measured(technician, settings, [(9, 50, none), (99, 20, -5)])
 }
 
 fn put_trim(technician: TestClient, path: Str, age_days: Int, code: Int) -> Reply {
@@ -688,8 +689,9 @@ test "the outlook follows the tolerance, and the advice doesn't" {
     for (tolerance, expected) in [
       ("10", "-8 -10.000 day:901 good -8 null"),
       ("9.999", "-8 -10.000 day:0 out -7 null"),
-      ("50", "-8 -10.000 null good -9 null"),
       ("null", "-8 -10.000 null unknown null null"),
+      ("12", "-8 -10.000 day:1159 good -8 null"),
+      ("50", "-8 -10.000 null good -8 null"),
     ] {
       patched = ann.patch(path, json.object().raw("tolerance_ppb", tolerance).finish())
       expect outlook_in(patched) == expected
@@ -825,6 +827,82 @@ test "of trims that are put at once, the one that's kept is the current one" {
       simulate(only: [], () => tasks.map_index(3, i => put_trim(ann, path, 99, -7 - i).status()))
     expect statuses == [200, 200, 200]
     expect trims(ann, path) == [(99, ann.get(path).int_at("current_code"))]
+  })
+}
+
+// ## Keeping the code that's set
+// With a tolerance of 50, the codes from -12 to -6 all last to the end of the look-ahead.
+
+test "a good device's lasting code is its current one, until that trim is deleted" {
+  with_server(() => {
+    ann = at_new_site("Oslo")
+    path = add_aging(ann, tolerance: "50")
+    untrimmed = "null null null unknown -9 null"
+    expect outlook_in(ann.get(path)) == untrimmed
+
+    for (code, expected) in [
+      (-8, "-8 -10.000 null good -8 null"),
+      (-12, "-12 -50.000 null good -12 null"),
+      (-6, "-6 10.000 null good -6 null"),
+    ] {
+      expect outlook_in(put_trim(ann, path, 99, code)) == expected
+      shown = ann.get(path)
+      expect outlook_in(shown) == expected and shown.int_at("recommended_code") == -9
+    }
+
+    expect ann.delete("{path}/trims/99").status() == 204
+    expect outlook_in(ann.get(path)) == untrimmed
+  })
+}
+
+test "a device that's out, due or unknown doesn't keep its code" {
+  with_server(() => {
+    ann = at_new_site("Oslo")
+    path = add_aging(ann, tolerance: "50")
+    expect outlook_in(put_trim(ann, path, 99, -13)) == "-13 -60.000 day:0 out -9 null"
+    expect outlook_in(put_trim(ann, path, 99, -3)) == "-3 40.000 day:217 due -9 null"
+
+    flat = add_measured(ann, tolerating("50").replace("young", "flat"), [(99, 70, none)])
+    expect outlook_in(put_trim(ann, flat, 99, -5)) == "-5 20.000 null unknown -7 null"
+  })
+}
+
+test "a good device doesn't keep a code that another outlasts" {
+  with_server(() => {
+    ann = at_new_site("Oslo")
+    path = add_aging(ann, tolerance: "50")
+    expect outlook_in(put_trim(ann, path, 99, -5)) == "-5 20.000 day:3063 good -9 null"
+    expect outlook_in(put_trim(ann, path, 99, -4)) == "-4 30.000 day:901 good -9 null"
+  })
+}
+
+test "filters, sort orders and the sheet show the code that's kept" {
+  with_server(() => {
+    ann = at_new_site("Oslo")
+    for (serial, code) in [("A", -8), ("B", -3)] {
+      _ = put_trim(ann, add_aging(ann, serial, "50"), 99, code)
+    }
+
+    _ = add_aging(ann, "C", "50")
+    expect found(ann, "lasting_code = -8") == "A"
+    expect found(ann, sort: "lasting_code") == "B C A"
+
+    row = cells_of(ann.get("/visits.csv"))[1]
+    expect row[0] == "A" and row.last_items(5).join(",") == "-8,good,,-8,"
+  })
+}
+
+test "a lasting code that an earlier release saved gives way to the current one at the next refit" {
+  with_server(() => {
+    ann = at_new_site("Oslo")
+    path = add_aging(ann, tolerance: "50")
+    _ = put_trim(ann, path, 99, -8)
+    by_hand("update device set lasting_code = -9")
+    expect ann.get(path).int_at("lasting_code") == -9
+
+    stay_off_for(day)
+    wait(5s)
+    expect outlook_in(ann.get(path)) == "-8 -9.914 null good -8 null"
   })
 }
 
@@ -1283,6 +1361,7 @@ type Action =
 type Actions = List<Action> where it.size <= 24
 
 // Random actions seldom build up a history, so one device begins with one, and one with a recheck.
+// The third is good with a code that another outlasts, then with one that it keeps, and then new.
 const first_actions: List<Action> = [
   :log(0, 0, 10, none),
   :log(0, 1, 45, -1),
@@ -1293,6 +1372,12 @@ const first_actions: List<Action> = [
   :record_trim(0, 2, -3),
   :set_tolerance(1, 2),
   :record_trim(1, 4, -3),
+  :log(2, 0, 5, none),
+  :log(2, 2, 21, none),
+  :set_tolerance(2, 4),
+  :record_trim(2, 2, 0),
+  :record_trim(2, 2, -4),
+  :replace_crystal(2),
 ]
 
 data Reading { id: Text, age: Int, offset: Int, code: Int? }
@@ -1415,7 +1500,7 @@ fn Model.outlook(self, today: Int, due_at: Int, recommended: Int?) -> Expected {
     .map(days => today + days)
 
   tolerance = @tolerance else return expected
-  var best = (0, 0)
+  var best = (0, 0), current_lasts = 0
   for code in @lowest..=@highest {
     days = offsets.find_where(ppb => (ppb + F64(code * @step)).abs() > F64(tolerance))
     rank = (days else offsets.size, -(code - (recommended else panic("it has a curve"))).abs())
@@ -1425,6 +1510,7 @@ fn Model.outlook(self, today: Int, due_at: Int, recommended: Int?) -> Expected {
     }
 
     if code != expected.code { continue }
+    current_lasts = rank.0
     expected.retrim_at = days.map(ahead => today + ahead)
     is_due = expected.retrim_at is some(age) and age < due_at
     if days == 0 {
@@ -1434,6 +1520,7 @@ fn Model.outlook(self, today: Int, due_at: Int, recommended: Int?) -> Expected {
     }
   }
 
+  if expected.state == "good" and current_lasts == best.0 { expected.lasting_code = expected.code }
   expected
 }
 

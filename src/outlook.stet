@@ -6,7 +6,7 @@ import ./aging
 import ./course { Course }
 import ./device { Measurement, RecordedTrim, Settings }
 import ./forecast { Forecast }
-import ./trim { Code, Ppb }
+import ./trim { Code, Ppb, Tolerance, Trim }
 
 // Twenty years.
 const look_ahead_days = 7_305
@@ -79,6 +79,12 @@ pub fn of(
     has_span: has_span(measurements),
     is_due: outlook.retrim_on is some(day) and day < advice.next_visit_on,
   )
+
+  // Keeping the code that's set saves a retrim, but it's only a lasting code if none lasts longer.
+  if outlook.trim_state == :good and ahead.lasting_code(range, tolerance, code) == code {
+    outlook.lasting_code = code
+  }
+
   outlook
 }
 
@@ -171,7 +177,7 @@ spec fn follows_course(
 
   has_lasting_code = match settings.tolerance_ppb {
     some(tolerance) => advice.recommended_code is some(recommended)
-      and course.is_lasting_code(ahead, range, tolerance, recommended, outlook.lasting_code)
+      and follows_lasting_rules(ahead, range, tolerance, recommended, outlook)
     none => outlook.lasting_code is none
   }
 
@@ -179,6 +185,26 @@ spec fn follows_course(
     and has_retrim_day
     and has_lasting_code
     and course.is_run_out_day(ahead, range, age_of(settings, outlook.crystal_runs_out_on))
+}
+
+// It's always one of the codes that last longest. If a good device's current code is among them,
+// it's that one, and otherwise it's the nearest to the recommended code.
+spec fn follows_lasting_rules(
+  ahead: Course,
+  range: Trim,
+  tolerance: Tolerance,
+  recommended: Code,
+  outlook: Outlook,
+) -> Bool {
+  is_nearest = course.is_lasting_code(ahead, range, tolerance, recommended, outlook.lasting_code)
+  if outlook.trim_state != :good { return is_nearest }
+
+  code = outlook.current_code else return false
+  if outlook.lasting_code == some(code) {
+    return course.is_lasting_code(ahead, range, tolerance, code, outlook.lasting_code)
+  }
+
+  is_nearest and if ahead.never_turns_back() { course.is_outlasted(ahead, range, tolerance, code) }
 }
 
 spec fn age_of(settings: Settings, day: Date?) -> Int? {

@@ -86,6 +86,13 @@ test "an overdue device goes from good to out, and is never due" {
   expect at_age(1_258, clock, rising(), [set(99, -8)]).trim_state == :out
 }
 
+test "a device that's given its lasting code isn't told to change it again" {
+  settings = Settings { ..clock, tolerance_ppb: Ppb(each(5, 12, 25, 50)) }
+  before = at_age(99, settings, rising(), [set(99, each(-13..=-2))])
+  lasting = before.lasting_code else panic("a code is within half a step")
+  expect at_age(99, settings, rising(), [set(99, lasting)]).lasting_code == lasting
+}
+
 test "any measurements give an outlook" (
   readings: List<(Age, Offset)>,
   tolerance: trim.Tolerance,
