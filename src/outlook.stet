@@ -45,6 +45,9 @@ pub fn of(
 
   claim follows_state_rules(settings, measurements, advice, result)
 
+  // An overdue device is never due.
+  claim if advice.next_visit_on < today { result.trim_state != :due }
+
   // Nobody is told to leave a device that's out of tolerance, or will be before its next visit.
   claim if result.trim_state == :good {
     course_of(settings, measurements, advice, today) is some(ahead)
@@ -86,6 +89,26 @@ pub fn of(
   }
 
   outlook
+}
+
+// What's set can only spare a good device a retrim. It never changes which code a retrim is to.
+// This is only here for its claim. It's not a lemma, which would have to show that `of` returns.
+pub fn trims_only_spare_a_retrim(
+  settings: Settings,
+  measurements: [Measurement],
+  trims: [RecordedTrim],
+  advice: Forecast,
+  today: Date,
+) -> Bool {
+  require measurements.all(each => each.has_code_in(settings.trim()))
+  require trims.all(each => settings.trim().has(each.code))
+
+  claim result
+
+  trimmed = of(settings, measurements, trims, advice, today)
+  untrimmed = of(settings, measurements, [], advice, today)
+  trimmed.lasting_code == untrimmed.lasting_code
+    or (trimmed.trim_state == :good and trimmed.lasting_code == trimmed.current_code)
 }
 
 // A later measurement with another code shows that someone changed it and didn't say so.
