@@ -40,6 +40,14 @@ def lasting_code_is_set(token, path):
     assert abs(offset_on(shown["retrim_on"]) + lasting / 1000 - 1) < 0.002, text
 
 
+def current_code_is_kept(token, path):
+    with timed("a wider tolerance"):
+        status, text = send(token, path, {"tolerance_ppb": 50}, "PATCH")
+    shown = json.loads(text)
+    assert (status, shown["trim_state"], shown["retrim_on"]) == (200, "good", None), text
+    assert shown["lasting_code"] == shown["current_code"] != shown["recommended_code"], text
+
+
 def every_trim_is_listed(token, path):
     ages, after = [], ""
     with timed("every page of trims"):
@@ -64,5 +72,6 @@ with running_server():
     oslo = new_technician("Oslo")
     largest = add_device(oslo)
     lasting_code_is_set(oslo, largest)
+    current_code_is_kept(oslo, largest)
     every_trim_is_listed(oslo, largest)
     trims_are_deleted(oslo, largest)
