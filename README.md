@@ -65,6 +65,12 @@ the lasting -8 keeps it within 12 ppb for over three years. Set `recommended_cod
 around the next visit matters, or there's no tolerance. If a measured device has a tolerance and no
 lasting code, no code in its range is good enough today.
 
+A `good` device's lasting code is the one that's already set, unless another lasts longer. With a
+tolerance of 50, the example's device is `good` with -8, so its lasting code is -8 and it can be left
+alone. It's also `good` with -5, but that runs out in about eight years and -9 doesn't in twenty, so its
+lasting code is then -9. So go by `trim_state`, and not just by whether the two codes differ: a `good`
+device needs no retrim before its next visit, whatever its lasting code.
+
 **Leave a margin.** These dates are only as good as the curve, which knows nothing of noise or
 temperature. Aging slows, so a small error in the curve can move a date by months, and a lasting code may
 start at the very edge of the tolerance. So give a tolerance that's tighter than the device really needs.
@@ -111,7 +117,7 @@ them, as in `last_visit_on < 2027-01-01 or needs_new_crystal` and `-predicted_dr
 | `error_today_ppb` | Today's offset plus that code's correction. It's within tolerance if its size is at most `tolerance_ppb` |
 | `retrim_on` | The first day, from today on, when the current code isn't within tolerance |
 | `trim_state` | The first that applies: `unknown` without a tolerance, current code or curve, `out` if it isn't within tolerance today, `unknown` if the curve is flat for want of a span, `due` if `retrim_on` is before `next_visit_on`, or `good`. It sorts as text |
-| `lasting_code` | The code in range that's within tolerance today and stays so longest. Of several, the nearest to `recommended_code` |
+| `lasting_code` | The code in range that's within tolerance today and stays so longest. Of several, `current_code` if it's one of them and the state is `good`, or else the nearest to `recommended_code` |
 | `crystal_runs_out_on` | The first day, from today on, when cancelling the offset takes more than the range has |
 
 For those last six, a day's offset is the curve's value, rounded as the prediction is, and a device that's
@@ -161,12 +167,16 @@ at an age, its rounding, and that it's never too large, are only tested.
 - The current code isn't within tolerance on `retrim_on`, and the range isn't enough on `crystal_runs_out_on`.
 - The lasting code is in range and within tolerance today. A device with a curve and a tolerance only
   lacks one if no code is.
+- It's the one that the device would have with no trim recorded, unless the device is `good` and it's
+  the current code.
+- An overdue device is never `due`.
 
 The rest is proved for a curve whose rounded offsets only rise or only fall. That all curves do is only tested.
 - The current code is within tolerance on every day before `retrim_on`, and the range is enough on every
   day before `crystal_runs_out_on`. If one is null for never, that holds to the end of the look-ahead.
-- Over the look-ahead, no code in range stays within tolerance longer than the lasting code, and none
-  that stays as long is nearer the recommended one.
+- Over the look-ahead, no code in range stays within tolerance longer than the lasting code. If a
+  `good` device's current code stays as long, it's the lasting code. Otherwise, none that stays as long is
+  nearer the recommended one.
 - A `good` device is within tolerance today, and on every day until its next visit.
 
 **Proved,** of the calls that the server makes:
