@@ -141,6 +141,11 @@ That rule has two limits:
 
 ## What's proved, and what's tested
 
+The proofs are about the fitted curve, and not the real crystal. "Within tolerance" means by the curve, so
+a device can be `good` even though its latest reading is outside its tolerance. They also stop at the floating
+point. That a long enough span gets the least-squares curve, a curve's value at an age, its rounding, and that
+it's never too large, are only tested.
+
 **Proved,** of every forecast that's worked out:
 - A measured device gets a code between its lowest and highest. No other code in that range cancels
   the predicted offset better, and a tie goes to the smaller magnitude.
@@ -158,26 +163,25 @@ That rule has two limits:
   curve too large to save.
 - It's the same whatever the tolerance, and it's worked out without the trims.
 
-These proofs stop at the floating point. That a longer span gets the least-squares curve, a curve's value
-at an age, its rounding, and that it's never too large, are only tested.
-
 **Proved,** of the six fields on a device's trim:
 - The current code, today's error and the state are as the table above says. They and the other three
-  come from the same curve as the prediction, over the look-ahead that's given there.
+  come from the same curve as the prediction, over the look-ahead that's given below that table.
 - The current code isn't within tolerance on `retrim_on`, and the range isn't enough on `crystal_runs_out_on`.
 - The lasting code is in range and within tolerance today. A device with a curve and a tolerance only
   lacks one if no code is.
-- It's the one that the device would have with no trim recorded, unless the device is `good` and it's
-  the current code.
+- A device has the lasting code that it would have with no trim recorded, except that a `good` one may
+  have its current code instead.
 - An overdue device is never `due`.
 
-The rest is proved for a curve whose rounded offsets only rise or only fall. That all curves do is only tested.
+The next three are proved for a curve whose rounded offsets only rise or only fall. That all curves do is
+only tested.
 - The current code is within tolerance on every day before `retrim_on`, and the range is enough on every
   day before `crystal_runs_out_on`. If one is null for never, that holds to the end of the look-ahead.
 - Over the look-ahead, no code in range stays within tolerance longer than the lasting code. If a
   `good` device's current code stays as long, it's the lasting code. Otherwise, none that stays as long is
   nearer the recommended one.
-- A `good` device is within tolerance today, and on every day until its next visit.
+- A `good` device is within tolerance today, and on every day before its next visit is due. It may be out
+  on the day of that visit, or as soon as tomorrow if the visit is overdue.
 
 **Proved,** of the calls that the server makes:
 - Devices, measurements and trims are only written by the functions that src/main.stet lists, whatever route
@@ -199,6 +203,8 @@ The rest is proved for a curve whose rounded offsets only rise or only fall. Tha
 
 These proofs stop at the SQL, since they don't know which rows a statement reaches. That sign-in finds
 the right site, and that src/access.stet's rows are just that site's or that device's, are only tested.
+It's also only tested that each route passes on the device, settings or trim that the request gave, and
+replies with the result.
 
 **Checked at run time:** the ranges of all inputs, and by the database, whoever writes to it:
 - A device's code is in range and nearest, with ties as above, and its mark, headroom and drift agree
