@@ -39,3 +39,44 @@ These follow the rules as they're written, but could hurt a user. Measurements a
    a serial with a digit does.
 7. **Two searches give too much, with no warning.** `lasting_code != current_code` matches devices that have
    neither, and a misspelt `filtr=` is ignored, so every device is listed.
+
+## 2027-01-07, of 7ab5f3d: no bug found
+
+A second look at the same code, where the review above didn't go. Tried on the built server, with Postgres:
+- 3,000 random nested filters and sort orders against a separate model, through pages, totals and the sheet.
+  Also pages of one device, with serials of 100 emoji, quotes or control characters, sorted by every field at once.
+- Upgrades from d3111e8 and 41cd0a8 with 150 devices each, the old copy still serving, and going back.
+- The server's database connections cut about 40 times during 3,000 retried measurements and 94 sheets of
+  100,000 devices. Each measurement was saved once, and each sheet was whole or got 503.
+- A night's refits of 100,000 devices with a million measurements, while trims were put and sheets fetched.
+  It took under five minutes, and lost no trim.
+- Stalled and dropped downloads, half-sent bodies, and 200 writers on a device with 9,000 measurements and
+  9,000 trims. Other requests were still answered at once.
+- A database with another time zone and date style, and `Idempotency-Key` across new tokens, deletes and upgrades.
+
+Not tried: a real midnight. The refits were started by moving `refit_at` back.
+
+### For the owner to decide
+
+These also follow the rules as they're written. "The example" is as above, with a tolerance of 50.
+
+8. **A crystal that's aging into its range is shown as running out today.** At 99 days old, with an interval
+   of 900 and a tolerance of 50, log (9, 1400, null) and (99, 1300, null). It isn't marked, its recommended code
+   is -120, and its lasting code of -125 is within tolerance. Yet `crystal_runs_out_on` is today, so README.md
+   has the technician take a new crystal.
+9. **A trim that's dated tomorrow by mistake hides today's.** On the example, put -8 at 100, and then 3 at 99.
+   The second put succeeds, but the device stays `good` with -8, though 3 leaves it 100 ppb off. That lasts
+   until the first is deleted or replaced, or a later measurement or trim has another code.
+10. **A release from before trims can leave a device wrongly `good`.** It still starts on today's database, and
+    its writes don't update the six trim fields. Put -8 on the example, and log (100, 900, -8) through a copy
+    of 41cd0a8. Today's server shows the new prediction of 1,002.061 beside `good` and an error of -10. Its next
+    refit gives `out` and 444.948. That matters during an upgrade, or after going back and then forward.
+11. **Paging can miss the worst device.** A, B and C have one reading each, of 30, 20 and 10. Fetch one by
+    `-predicted_drift_ppb`, log 5,000 on C, and fetch the rest. The pages have just A and B, with a `total` of 3.
+12. **A misspelt state matches nothing, with no warning.** `trim_state = "Due"` and `trim_state = "overdue"` get
+    200 and an empty list, which looks like a round with nothing to do.
+13. **One device can be entered several times.** `A-1`, `a-1` and `A-1 ` with a space are three serials, so its
+    measurements can be split among three curves. A serial of just a space is accepted too.
+14. **Serials sort by the database's collation, but filters compare their bytes.** With the column set to
+    `en-x-icu`, the order is a, A, b, B, yet `serial < "a"` gives A and B. So a site that's split into ranges of
+    serials gets other devices than its list suggests.
