@@ -906,6 +906,92 @@ test "a lasting code that an earlier release saved gives way to the current one 
   })
 }
 
+// ## A reading that's out of tolerance
+
+// It's 1,000 days old, and ran 150 ppb off today with -8 set, though its curve says 64.594.
+fn add_jumped(technician: TestClient) -> Text {
+  settings = tolerating("100").replace("2026-11-22", "2024-06-04").replace("900", "300")
+  path = add_measured(technician, settings, [
+    (9, 50, none),
+    (99, 70, none),
+    (400, 82, none),
+    (700, 87, none),
+    (1_000, 150, -8),
+  ])
+  expect put_trim(technician, path, 700, -8).status() == 200
+  path
+}
+
+test "a device whose latest reading is out of tolerance is out, until it's given another code" {
+  with_server(() => {
+    ann = at_new_site("Oslo")
+    path = add_jumped(ann)
+    expect outlook_in(ann.get(path)) == "-8 64.594 day:0 out -15 null"
+    expect ann.get(path).int_at("recommended_code") == -15
+
+    is_out = `trim_state = "out"`
+    expect found(ann, is_out) == "young"
+    expect cells_of(ann.get("/visits.csv?filter={is_out.percent_encode()}"))[1][0] == "young"
+
+    expect outlook_in(put_trim(ann, path, 1_000, -15)) == "-15 -5.406 null good -15 null"
+  })
+}
+
+test "a reading that's exactly at the tolerance is within it" {
+  with_server(() => {
+    ann = at_new_site("Oslo")
+    path = add_jumped(ann)
+    for (change, expected) in [
+      (`{"tolerance_ppb": 150}`, "-8 64.594 null good -8 null"),
+      (`{"tolerance_ppb": 149.999}`, "-8 64.594 day:0 out -15 null"),
+    ] {
+      expect outlook_in(ann.patch(path, change)) == expected
+    }
+  })
+}
+
+test "the mean of the latest readings decides, and deleting one undoes it" {
+  with_server(() => {
+    ann = at_new_site("Oslo")
+    path = add_jumped(ann)
+    for (age, offset, expected) in [
+      (1_000, 50, "-8 60.500 day:4294 good"),
+      (1_000, 51, "day:0 out"),
+      (1_001, 20, "-8 52.077 null good"),
+    ] {
+      logged = measure(ann, path, age, offset, -8).text_at("measurement.id")
+      expect outlook_in(ann.get(path)).contains(expected)
+      expect ann.delete("{path}/measurements/{logged}").status() == 204
+      expect outlook_in(ann.get(path)) == "-8 64.594 day:0 out -15 null"
+    }
+  })
+}
+
+test "an untrimmed reading counts against code 0, even if the curve is flat" {
+  (earlier, expected) =
+    each(([9, 50][..], "0 -41.062 day:0 out 9 null"), ([98][..], "0 -30.000 day:0 out 3 null"))
+  with_server(() => {
+    ann = at_new_site("Oslo")
+    path = add_measured(ann, tolerating("50").replace("900", "30"), [(99, -60, none)])
+    for age in earlier { _ = measure(ann, path, age, 0) }
+    expect ann.get(path).text_at("trim_state") == "unknown"
+    expect outlook_in(put_trim(ann, path, 9, 0)) == expected
+  })
+}
+
+test "a reading that was saved before counts from the next refit, and on each day after" {
+  with_server(() => {
+    ann = at_new_site("Oslo")
+    path = add_jumped(ann)
+    by_hand("update device set trim_state = 'good', retrim_on = '2035-06-01'")
+    for days in 1..=2 {
+      stay_off_for(day)
+      wait(5s)
+      expect outlook_in(ann.get(path)).ends_with("day:{days} out -15 null")
+    }
+  })
+}
+
 // ## Searching
 
 // Returns a technician whose site has these devices, beside a site with more of its own.
