@@ -1447,7 +1447,8 @@ type Action =
 type Actions = List<Action> where it.size <= 24
 
 // Random actions seldom build up a history, so one device begins with one, and one with a recheck.
-// The third is good with a code that another outlasts, then with one that it keeps, and then new.
+// The third is good with a code that another outlasts, then with one that it keeps, then out by a
+// reading alone, and then new.
 const first_actions: List<Action> = [
   :log(0, 0, 10, none),
   :log(0, 1, 45, -1),
@@ -1463,6 +1464,7 @@ const first_actions: List<Action> = [
   :set_tolerance(2, 4),
   :record_trim(2, 2, 0),
   :record_trim(2, 2, -4),
+  :log(2, 2, 25, -4),
   :replace_crystal(2),
 ]
 
@@ -1570,6 +1572,13 @@ fn Model.current_code(self) -> Int? {
   if @readings.any(one => one.age > age and (one.code else 0) != code) { none } else { code }
 }
 
+// The mean of the readings of the greatest age that were taken with this code, if there are any.
+fn Model.latest_mean(self, code: Int) -> F64? {
+  age = try @readings.map(one => one.age).max()
+  latest = @readings.filter(one => one.age == age and (one.code else 0) == code)
+  if latest.is_empty() { none } else { F64(latest.sum(one => one.offset)) / F64(latest.size) }
+}
+
 // It tries every code on every day. `today` and `due_at` are ages.
 fn Model.outlook(self, today: Int, due_at: Int, recommended: Int?) -> Expected {
   var expected = Expected { code: @current_code() }
@@ -1599,8 +1608,9 @@ fn Model.outlook(self, today: Int, due_at: Int, recommended: Int?) -> Expected {
     current_lasts = rank.0
     expected.retrim_at = days.map(ahead => today + ahead)
     is_due = expected.retrim_at is some(age) and age < due_at
-    if days == 0 {
+    if days == 0 or (@latest_mean(code) is some(mean) and mean.abs() > F64(tolerance)) {
       expected.state = "out"
+      expected.retrim_at = today
     } else if not line.is_flat {
       expected.state = if is_due { "due" } else { "good" }
     }

@@ -39,11 +39,17 @@ pub fn of(
 
   claim is_current_code(measurements, trims, result.current_code)
   claim match course_of(settings, measurements, advice, today) {
-    some(ahead) => follows_course(settings, advice, ahead, result)
+    some(ahead) => follows_course(settings, measurements, advice, ahead, result)
     none => result == Outlook { current_code: result.current_code }
   }
 
   claim follows_state_rules(settings, measurements, advice, result)
+
+  // What a technician has just seen is never outvoted by the curve.
+  claim if is_measured_out(settings, measurements, result.current_code) {
+    result.trim_state == :out
+      and age_of(settings, result.retrim_on) == max(forecast.age_on(settings, today), 0)
+  }
 
   // An overdue device is never due.
   claim if advice.next_visit_on < today { result.trim_state != :due }
@@ -179,8 +185,22 @@ spec fn is_confirmed(measurements: [Measurement], latest: RecordedTrim) -> Bool 
   }
 }
 
+// Of the measurements of the greatest age, those with this code average out of tolerance.
+spec fn is_measured_out(settings: Settings, measurements: [Measurement], code: Code?) -> Bool {
+  tolerance = settings.tolerance_ppb else return false
+  set = code else return false
+  any latest in measurements {
+    readings = measurements.filter(
+      each => each.age_days == latest.age_days and (each.trim_code else 0) == set
+    )
+    (every other in measurements { other.age_days <= latest.age_days })
+      and readings.sum(each => each.offset_ppb.units).abs() > readings.size * tolerance.units
+  }
+}
+
 spec fn follows_course(
   settings: Settings,
+  measurements: [Measurement],
   advice: Forecast,
   ahead: Course,
   outlook: Outlook,
@@ -193,8 +213,8 @@ spec fn follows_course(
   }
 
   has_retrim_day = match (settings.tolerance_ppb, outlook.current_code) {
-    (some(tolerance), some(code)) =>
-      course.is_retrim_day(ahead, range, tolerance, code, age_of(settings, outlook.retrim_on))
+    (some(tolerance), some(code)) => is_measured_out(settings, measurements, code)
+      or course.is_retrim_day(ahead, range, tolerance, code, age_of(settings, outlook.retrim_on))
     else => outlook.retrim_on is none
   }
 
@@ -244,6 +264,10 @@ spec fn follows_state_rules(
   tolerance = settings.tolerance_ppb else return outlook.trim_state == :unknown
   error = outlook.error_today_ppb else return outlook.trim_state == :unknown
   if error.units.abs() > tolerance.units { return outlook.trim_state == :out }
+  if is_measured_out(settings, measurements, outlook.current_code) {
+    return outlook.trim_state == :out
+  }
+
   if not has_span(measurements) { return outlook.trim_state == :unknown }
 
   is_due = outlook.retrim_on is some(day) and time.days_between(day, advice.next_visit_on) > 0

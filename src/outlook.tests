@@ -55,6 +55,18 @@ test "only a later measurement with another code makes the record stale" {
   expect current_code([measured(51, 0)], [set(50, 0)]) == 0
 }
 
+test "only the readings of the greatest age count, and only those with the current code" {
+  steady = [measured(9, 70), measured(50, 70), measured(90, 70), measured(99, 70)]
+  (more, expected) = each(
+    ([measured(99, 13, -7)][..], TrimState.out),
+    ([measured(99, -13, -7), measured(99, 10, -6)][..], TrimState.out),
+    ([measured(99, 13, -7), measured(99, -13, -7)][..], TrimState.good),
+    ([measured(99, 13, -6)][..], TrimState.good),
+    ([measured(98, 13, -7)][..], TrimState.good),
+  )
+  expect at_age(99, clock, more + steady, [set(99, -7)]).trim_state == expected
+}
+
 test "a steady crystal is good if its readings have a span, and unknown if they haven't" {
   (ages, expected) =
     each(((90, 100), TrimState.good), ((91, 100), TrimState.unknown), ((0, 0), TrimState.unknown))
@@ -103,6 +115,11 @@ test "any measurements give an outlook" (
   outlook =
     at_age(age, Settings { ..clock, tolerance_ppb: tolerance }, measurements, [set(36_525, code)])
   expect (outlook.error_today_ppb is none) == readings.is_empty()
+
+  // They're all untrimmed, so they only count against code 0.
+  last_age = readings.map(one => one.0).max()
+  latest = readings.filter(one => one.0 == last_age and code == 0)
   expect (outlook.trim_state == :out)
-    == (outlook.error_today_ppb is some(error) and error.abs() > tolerance)
+    == ((outlook.error_today_ppb is some(error) and error.abs() > tolerance)
+      or latest.sum(one => one.1.units).abs() > latest.size * tolerance.units)
 }
