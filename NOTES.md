@@ -7,6 +7,9 @@
   With a tolerance of 50, README.md's example is `good` with -5 set, which runs out in 3,063 days, while -9
   outlasts the look-ahead. So its lasting code is still -9, and a technician who only compares the two
   codes will retrim it. To give -5 there, rule 12 would have to leave out `good` devices.
+- Should an older reading with the current code make a device `out`, if every reading of the greatest age has
+  another code? The ticket's "measurements of the greatest age whose `trim_code` is its current code" can be
+  read either way. It doesn't here (rule 17), since a crystal may have aged into a code that once didn't suit it.
 
 ## What must always hold
 
@@ -26,7 +29,7 @@
    still comes from all of its own measurements.
 10. No new measurement is stored unless its sender said what trim was set, or that none was.
 11. By its curve, a device is within tolerance on every day from today until its `retrim_on`, and isn't
-    on that day.
+    on that day. Rule 17 is the one exception.
 12. No code in a device's range stays within tolerance longer than its `lasting_code`. Codes that last
     to the end of the look-ahead count as lasting equally long.
 13. Trims and tolerances never change a device's curve, visit dates, recommended code or mark.
@@ -34,6 +37,8 @@
 15. A `good` device's lasting code is its current code, if no other code lasts longer (rule 12). Every
     other device has the lasting code that it would have with no trim recorded.
 16. An overdue device is never `due`, since its visit date already puts it at the top of the sheet.
+17. A device whose latest readings with its current code average out of tolerance is `out`, and its
+    `retrim_on` is today. Those are the ones of its greatest measured age, counting a null code as 0.
 
 ## Other rules
 
@@ -65,6 +70,7 @@
 - A device with no measurements has null for its last visit, curve, prediction, code and headroom.
   Nulls sort last in either direction, and ties go by serial.
 - A day's offset comes from the fitted curve, and not from the rounded initial offset and rate that are shown.
+- The mean of the latest readings is compared with the tolerance exactly, without rounding.
 - Ages that are all 0 count as flat for want of a span. A long span whose rate comes out as 0 doesn't.
 - Each copy of the server runs two of a site's searches or sheets at a time. The others wait their
   turn, and get 429 after 15 seconds. That suits the default of 16 connections, or a larger `SQL_POOL`.
@@ -72,7 +78,7 @@
   add it again, so that the old crystal's measurements stay out of the new curve.
 - The nightly refit begins at midnight UTC. If no server is running then, it begins when one starts.
 - A forecast that an earlier release saved stays until the device's next refit, that night at the latest.
-  So does its lasting code. If that release had no trims, its `trim_state` is `unknown` until then, and the
-  other five fields on its trim are null.
+  So do the six fields on its trim. If that release had no trims, its `trim_state` is `unknown` until then,
+  and the other five are null.
 - A device whose refit fails keeps its last forecast, is logged, and is tried again until it succeeds.
   It holds up no others.

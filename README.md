@@ -71,6 +71,12 @@ alone. It's also `good` with -5, but that runs out in about eight years and -9 d
 lasting code is then -9. So go by `trim_state`, and not just by whether the two codes differ: a `good`
 device needs no retrim before its next visit, whatever its lasting code.
 
+**A reading can overrule the curve.** A device's latest readings are those of its greatest measured age
+whose `trim_code` is its current code, counting null as 0. If their mean is out of tolerance, it's `out` until
+its measurements, current code or tolerance say otherwise. Its `error_today_ppb` and `lasting_code` still go
+by the curve, so the error can look fine, and the lasting code can be the one that's already set. Measure it
+again after you set a code.
+
 **Leave a margin.** These dates are only as good as the curve, which knows nothing of noise or
 temperature. Aging slows, so a small error in the curve can move a date by months, and a lasting code may
 start at the very edge of the tolerance. So give a tolerance that's tighter than the device really needs.
@@ -115,8 +121,8 @@ them, as in `last_visit_on < 2027-01-01 or needs_new_crystal` and `-predicted_dr
 | `needs_new_crystal` | Whether cancelling the offset takes more than the range has |
 | `current_code` | The code of the trim with the greatest age. It's null if a measurement of a greater age has another `trim_code`, counting null as 0 |
 | `error_today_ppb` | Today's offset plus that code's correction. It's within tolerance if its size is at most `tolerance_ppb` |
-| `retrim_on` | The first day, from today on, when the current code isn't within tolerance |
-| `trim_state` | The first that applies: `unknown` without a tolerance, current code or curve, `out` if it isn't within tolerance today, `unknown` if the curve is flat for want of a span, `due` if `retrim_on` is before `next_visit_on`, or `good`. It sorts as text |
+| `retrim_on` | The first day, from today on, when the current code isn't within tolerance. It's today if the latest readings average out of tolerance |
+| `trim_state` | The first that applies: `unknown` without a tolerance, current code or curve, `out` if it isn't within tolerance today or its latest readings average out of tolerance, `unknown` if the curve is flat for want of a span, `due` if `retrim_on` is before `next_visit_on`, or `good`. It sorts as text |
 | `lasting_code` | The code in range that's within tolerance today and stays so longest. Of several, `current_code` if it's one of them and the state is `good`, or else the nearest to `recommended_code` |
 | `crystal_runs_out_on` | The first day, from today on, when cancelling the offset takes more than the range has |
 
@@ -141,10 +147,9 @@ That rule has two limits:
 
 ## What's proved, and what's tested
 
-The proofs are about the fitted curve, and not the real crystal. "Within tolerance" means by the curve, so
-a device can be `good` even though its latest reading is outside its tolerance. They also stop at the floating
-point. That a long enough span gets the least-squares curve, a curve's value at an age, its rounding, and that
-it's never too large, are only tested.
+The proofs are about the fitted curve, and not the real crystal. "Within tolerance" means by the curve,
+except where they speak of readings. They also stop at the floating point. That a long enough span gets the
+least-squares curve, a curve's value at an age, its rounding, and that it's never too large, are only tested.
 
 **Proved,** of every forecast that's worked out:
 - A measured device gets a code between its lowest and highest. No other code in that range cancels
@@ -166,7 +171,9 @@ it's never too large, are only tested.
 **Proved,** of the six fields on a device's trim:
 - The current code, today's error and the state are as the table above says. They and the other three
   come from the same curve as the prediction, over the look-ahead that's given below that table.
-- The current code isn't within tolerance on `retrim_on`, and the range isn't enough on `crystal_runs_out_on`.
+- A device whose latest readings average out of tolerance is `out`, and its `retrim_on` is today. Any other's
+  current code isn't within tolerance on `retrim_on`.
+- The range isn't enough on `crystal_runs_out_on`.
 - The lasting code is in range and within tolerance today. A device with a curve and a tolerance only
   lacks one if no code is.
 - A device has the lasting code that it would have with no trim recorded, except that a `good` one may

@@ -81,7 +81,12 @@ pub fn of(
   outlook.lasting_code = ahead.lasting_code(range, tolerance, recommended)
 
   code = outlook.current_code else return outlook
-  retrim_at = ahead.retrim_at(range, tolerance, code)
+  retrim_at = if latest_readings_are_out(measurements, tolerance, code) {
+    some(ahead.first)
+  } else {
+    ahead.retrim_at(range, tolerance, code)
+  }
+
   outlook.retrim_on = retrim_at.map(age => forecast.date_at(settings, age))
   outlook.trim_state = state(
     is_out: retrim_at == ahead.first,
@@ -126,6 +131,15 @@ fn current_code(measurements: [Measurement], trims: [RecordedTrim]) -> Code? {
     each => each.age_days > latest.age_days and (each.trim_code else 0) != latest.code
   )
   if is_stale { none } else { latest.code }
+}
+
+// Earlier readings hold the curve back, so it can miss a crystal that has jumped. The mean is never
+// worked out, so that rounding can't bring it within tolerance.
+fn latest_readings_are_out(measurements: [Measurement], tolerance: Tolerance, code: Code) -> Bool {
+  last_age = measurements.map(each => each.age_days).max() else return false
+  readings =
+    measurements.filter(each => each.age_days == last_age and (each.trim_code else 0) == code)
+  readings.sum(each => each.offset_ppb.units).abs() > readings.size * tolerance.units
 }
 
 fn course_of(
