@@ -14,6 +14,7 @@ import server/scenarios {
 }
 import server/test_db
 import server/two_worlds
+import ./outlook
 
 with scenarios
 
@@ -931,7 +932,7 @@ test "a device whose latest reading is out of tolerance is out, until it's given
 
     is_out = `trim_state = "out"`
     expect found(ann, is_out) == "young"
-    expect cells_of(ann.get("/visits.csv?filter={is_out.percent_encode()}"))[1][0] == "young"
+    expect cells_of(filtered(ann, "/visits.csv", is_out))[1][0] == "young"
 
     expect outlook_in(put_trim(ann, path, 1_000, -15)) == "-15 -5.406 null good -15 null"
   })
@@ -1125,6 +1126,50 @@ test "a search that makes no sense is refused" {
 
     expect ann.get("/devices?sort=site_id").status() == 400
     expect ann.get("/devices?after=nonsense").status() == 400
+  })
+}
+
+const search_routes: List<Text> = ["/devices", "/visits.csv"]
+
+fn filtered(technician: TestClient, route: Str, filter: Str) -> Reply {
+  technician.get("{route}?filter={filter.percent_encode()}")
+}
+
+test "a misspelt state is refused, with a list of the states" {
+  with_server(() => {
+    ann = with_trimmed_fleet()
+    for filter in [
+      `trim_state = "Due"`,
+      `"overdue" = trim_state`,
+      `trim_state != "Good"`,
+      `trim_state in ("out", "Due")`,
+      `not (headroom > 0 and trim_state = "")`,
+    ] {
+      for route in search_routes {
+        refused = filtered(ann, route, filter)
+        expect refused.status() == 400
+        expect outlook.TrimState.all.all(state => refused.text_at("error").contains(state.name))
+      }
+    }
+  })
+}
+
+test "a state can be compared with any text in other ways, and so can another field" {
+  with_server(() => {
+    ann = with_trimmed_fleet()
+    _ = ann.patch(add_aging(ann, "E"), `{"serial": "Due"}`)
+    for (filter, expected) in [
+      (`trim_state in ("out", "due")`, "B C"),
+      (`trim_state contains "OU"`, "C"),
+      (`trim_state < "h"`, "A B"),
+      (`trim_state like "Due"`, "B"),
+      (`trim_state = serial or trim_state = null`, ""),
+      (`serial = "Due"`, "Due"),
+    ] {
+      expect found(ann, filter) == expected
+      rows = cells_of(filtered(ann, "/visits.csv", filter))
+      expect rows[1..].map(cells => cells[0]).join(" ") == expected
+    }
   })
 }
 
