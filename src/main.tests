@@ -1173,6 +1173,64 @@ test "a state can be compared with any text in other ways, and so can another fi
   })
 }
 
+// The first seven ask whether the state is that word, and the others don't.
+const comparisons: List<Text> = [
+  "trim_state = WORD",
+  "WORD = trim_state",
+  "trim_state != WORD",
+  "WORD != `trim_state`",
+  "trim_state in (WORD)",
+  `trim_state in ("out", WORD, "due")`,
+  `trim_state not in ("good", WORD)`,
+  "trim_state >= WORD",
+  "WORD > trim_state",
+  "trim_state starts_with WORD",
+  "trim_state not like WORD",
+  "serial in (WORD)",
+]
+
+// Some of these have the same answer whatever the part's is.
+const surroundings: List<Text> = [
+  "not (PART)",
+  "(PART) and headroom > 0",
+  `trim_state = "out" or (PART)`,
+  "true or (PART)",
+  "(PART) and false",
+]
+
+type Spelling = exact | capitals | padded | cut_short | other(Text)
+data DrawnFilter { comparison: u8, state: outlook.TrimState, spelling: Spelling, within: List<u8> }
+
+test "a filter is refused just if some part of it asks for a state that doesn't exist" (
+  drawn: List<DrawnFilter>,
+) {
+  with_server(() => {
+    ann = at_new_site("Oslo")
+    for one in drawn {
+      name = one.state.name
+      word: Text = match one.spelling {
+        :exact => "{name}"
+        :capitals => name.upper_ascii()
+        :padded => "{name} "
+        :cut_short => "{name[1..]}"
+        :other(text) => text.replace("\0", "")  // No filter may have a NUL.
+      }
+
+      at = one.comparison % comparisons.size
+      quoted = word.replace(`\`, `\\`).replace(`"`, `\"`)
+      var filter = comparisons[at].replace("WORD", "\"{quoted}\"")
+      for choice in one.within.first_items(8) {
+        filter = surroundings[choice % surroundings.size].replace("PART", filter)
+      }
+
+      is_misspelt = at < 7 and not ["unknown", "out", "due", "good"].has(word)
+      for route in search_routes {
+        expect filtered(ann, route, filter).status() == if is_misspelt { 400 } else { 200 }
+      }
+    }
+  })
+}
+
 // ## The visit list
 
 fn cells_of(sheet: Reply) -> List<List<Text>> { csv.rows(sheet.body, ',') }
