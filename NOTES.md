@@ -72,6 +72,7 @@
 - A day's offset comes from the fitted curve, and not from the rounded initial offset and rate that are shown.
 - The mean of the latest readings is compared with the tolerance exactly, without rounding.
 - Ages that are all 0 count as flat for want of a span. A long span whose rate comes out as 0 doesn't.
+- A filter's `not in` checks its states as `in` does.
 - Each copy of the server runs two of a site's searches or sheets at a time. The others wait their
   turn, and get 429 after 15 seconds. That suits the default of 16 connections, or a larger `SQL_POOL`.
 - Deleting a device deletes its measurements and trims. When a crystal is replaced, delete the device and

@@ -109,6 +109,8 @@ another program has to strip it.
 
 A device has its `id`, its settings, and the fields below. A filter or a sort order can name any of
 them, as in `last_visit_on < 2027-01-01 or needs_new_crystal` and `-predicted_drift_ppb,headroom`.
+A filter gets 400 if it compares `trim_state` by `=`, `!=` or `in` with a text that isn't exactly one of the
+four states.
 
 | Field | |
 |-|-|
@@ -232,6 +234,7 @@ on a device's trim.
 - That two readings never predict a change of over seven times their difference, at twice the later age.
 - That a trim in the future is refused, and that working out the six fields doesn't panic.
 - Searches on every field that a device shows, pages, and the sheet's cells.
+- That a misspelt state is refused, anywhere in a filter.
 - That every device is refitted each midnight, even while others' refits fail.
 
 test/large_site.py runs the built server with 100,000 devices at one site, 10,000 measurements of one

@@ -11,6 +11,7 @@ import server/slots
 import server/verbs { Verbs }
 import ./access { Devices, Site, Technician }
 import ./fleet { Device }
+import ./outlook { TrimState }
 
 pub fn add_routes(edit router: http.Router<Text>) { router.read("GET /devices", list_devices) }
 
@@ -35,6 +36,9 @@ pub fn Search.query(self, site: Site) -> db_query.Query {
   claim before devices_table(at) { at == site }
 
   filter = if @filter.is_blank() { filters.everything() } else { filters.parse(@filter) }
+  if has_misspelt_state(filter) {
+    fail error.bad_request("trim_state can only be unknown, out, due or good.")
+  }
 
   // Devices with no value come last in either direction, so they don't hide the worst ones.
   var sort = filters.parse_sort(@sort)
@@ -42,6 +46,22 @@ pub fn Search.query(self, site: Site) -> db_query.Query {
   sort.push(filters.Sort { path: ["serial"] })
 
   db_query.build("devices", filter, sort, _ => devices_table(site))
+}
+
+// Such a comparison has the same answer for every device, which can look like an empty round.
+fn has_misspelt_state(filter: filters.Filter) -> Bool {
+  match filter {
+    :all_of(parts) | :any_of(parts) | :none_of(parts) => parts.any(has_misspelt_state)
+    :compare(:field(name), :equal, :value(value)) | :compare(:value(value), :equal, :field(name)) =>
+      is_misspelt_state(name, value)
+    :one_of(:field(name), values) => values.any(value => is_misspelt_state(name, value))
+    :exists(_, part) => has_misspelt_state(part)
+    :compare(..) | :one_of(..) | :is_null(_) => false
+  }
+}
+
+fn is_misspelt_state(field: filters.Name, value: filters.Value) -> Bool {
+  field.text == "trim_state" and value is :text(word) and TrimState.from_name(word) is none
 }
 
 // It has each field of a Device. The rows are only the site's, so it needs no rule of its own.
