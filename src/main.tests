@@ -754,6 +754,39 @@ test "a narrower range runs out sooner" {
   })
 }
 
+// Its offset is 1,300 today, which is beyond its range, and 1,200 at its next visit.
+fn add_settling(technician: TestClient) -> Text {
+  add_measured(technician, tolerating("50"), [(9, 1_400, none), (99, 1_300, none)])
+}
+
+test "a crystal that's aging into its range only runs out today if it's marked" {
+  (change, mark, predicted, ending) = each(
+    (`{}`, "false", "1200.000", "-125 null"),
+    (`{"highest_code": -115}`, "false", "1200.000", "-125 day:3063"),
+    (`{"visit_interval_days": 30}`, "true", "1288.606", "-125 day:0"),
+  )
+  with_server(() => {
+    ann = at_new_site("Oslo")
+    shown = ann.patch(add_settling(ann), change)
+    expect shown.json_at("needs_new_crystal") == mark
+    expect shown.json_at("predicted_offset_ppb") == predicted
+    expect outlook_in(shown) == "null null null unknown {ending}"
+  })
+}
+
+test "a sound crystal that was saved as having run out is cleared at its next refit" {
+  with_server(() => {
+    ann = at_new_site("Oslo")
+    path = add_settling(ann)
+    by_hand("update device set crystal_runs_out_on = '2027-03-01'")
+
+    stay_off_for(day)
+    wait(5s)
+    expect ann.get(path).json_at("crystal_runs_out_on") == "null"
+    expect ann.get(path).int_at("recommended_code") == -120
+  })
+}
+
 test "a flat curve can show that a trim is out but not that it's good, and no curve shows neither" {
   with_server(() => {
     ann = at_new_site("Oslo")
