@@ -299,6 +299,12 @@ fn work_out(
   trims: [RecordedTrim],
   day: time.Date,
 ) -> Device {
+  // Nobody is told to take a new crystal to a visit at which the old one will still do.
+  claim if result.outlook.value.crystal_runs_out_on is some(runs_out_on) {
+    result.forecast.value.needs_new_crystal
+      or time.days_between(result.forecast.value.predicted_for, runs_out_on) > 0
+  }
+
   advice = forecast.of(settings, measurements, day)
   ahead = outlook.of(settings, measurements, trims, advice, day)
   Device { id, settings: Flat(settings), forecast: Flat(advice), outlook: Flat(ahead) }

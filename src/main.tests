@@ -1584,7 +1584,7 @@ type Actions = List<Action> where it.size <= 24
 
 // Random actions seldom build up a history, so one device begins with one, and one with a recheck.
 // The third is good with a code that another outlasts, then with one that it keeps, then out by a
-// reading alone, and then new.
+// reading alone. Its next crystal is aging into its range, and the one after that is new.
 const first_actions: List<Action> = [
   :log(0, 0, 10, none),
   :log(0, 1, 45, -1),
@@ -1601,6 +1601,10 @@ const first_actions: List<Action> = [
   :record_trim(2, 2, 0),
   :record_trim(2, 2, -4),
   :log(2, 2, 25, -4),
+  :replace_crystal(2),
+  :log(2, 0, 127, none),
+  :log(2, 2, 20, none),
+  :set_trim(2, 1, -1, 4),
   :replace_crystal(2),
 ]
 
@@ -1726,9 +1730,11 @@ fn Model.outlook(self, today: Int, due_at: Int, recommended: Int?) -> Expected {
     days => (line.offset_at(today + days) * 1_000.0).round() / 1_000.0,
   )
   expected.error = expected.code.map(code => line.offset_at(today) + F64(code * @step))
-  expected.runs_out_at = offsets
-    .find_where(ppb => -ppb < F64(@lowest * @step) or -ppb > F64(@highest * @step))
-    .map(days => today + days)
+
+  is_beyond = offsets.map(ppb => -ppb < F64(@lowest * @step) or -ppb > F64(@highest * @step))
+  to_visit = max(due_at - today, 0)
+  skipped = if is_beyond[to_visit] { 0 } else { to_visit }
+  expected.runs_out_at = is_beyond[skipped..].find(true).map(days => today + skipped + days)
 
   tolerance = @tolerance else return expected
   var best = (0, 0), current_lasts = 0

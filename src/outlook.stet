@@ -238,10 +238,20 @@ spec fn follows_course(
     none => outlook.lasting_code is none
   }
 
-  has_error
-    and has_retrim_day
-    and has_lasting_code
-    and course.is_run_out_day(ahead, range, age_of(settings, outlook.crystal_runs_out_on))
+  start = if advice.needs_new_crystal {
+    ahead.first
+  } else {
+    forecast.age_on(settings, advice.predicted_for)
+  }
+
+  has_run_out_day = 0 <= start <= ahead.last
+    and course.is_run_out_day(
+      Course { ..ahead, first: start },
+      range,
+      age_of(settings, outlook.crystal_runs_out_on),
+    )
+
+  has_error and has_retrim_day and has_lasting_code and has_run_out_day
 }
 
 // It's always one of the codes that last longest. If a good device's current code is among them,
