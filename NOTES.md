@@ -39,6 +39,8 @@
 16. An overdue device is never `due`, since its visit date already puts it at the top of the sheet.
 17. A device whose latest readings with its current code average out of tolerance is `out`, and its
     `retrim_on` is today. Those are the ones of its greatest measured age, counting a null code as 0.
+18. A device is marked exactly when it's beyond its range on `predicted_for`, and one that isn't marked
+    never runs out on or before that day.
 
 ## Other rules
 

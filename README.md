@@ -126,7 +126,7 @@ four states.
 | `retrim_on` | The first day, from today on, when the current code isn't within tolerance. It's today if the latest readings average out of tolerance |
 | `trim_state` | The first that applies: `unknown` without a tolerance, current code or curve, `out` if it isn't within tolerance today or its latest readings average out of tolerance, `unknown` if the curve is flat for want of a span, `due` if `retrim_on` is before `next_visit_on`, or `good`. It sorts as text |
 | `lasting_code` | The code in range that's within tolerance today and stays so longest. Of several, `current_code` if it's one of them and the state is `good`, or else the nearest to `recommended_code` |
-| `crystal_runs_out_on` | The first day, from today on, when cancelling the offset takes more than the range has |
+| `crystal_runs_out_on` | The first day when cancelling the offset takes more than the range has. That's from today on if the device is marked, and otherwise from `predicted_for` on, since it may be aging into its range |
 
 For those last six, a day's offset is the curve's value, rounded as the prediction is, and a device that's
 installed tomorrow takes that as today. They look ahead 7,305 days, or to `predicted_for` if that's later,
@@ -175,7 +175,7 @@ least-squares curve, a curve's value at an age, its rounding, and that it's neve
   come from the same curve as the prediction, over the look-ahead that's given below that table.
 - A device whose latest readings average out of tolerance is `out`, and its `retrim_on` is today. Any other's
   current code isn't within tolerance on `retrim_on`.
-- The range isn't enough on `crystal_runs_out_on`.
+- The range isn't enough on `crystal_runs_out_on`. If the device isn't marked, that's after `predicted_for`.
 - The lasting code is in range and within tolerance today. A device with a curve and a tolerance only
   lacks one if no code is.
 - A device has the lasting code that it would have with no trim recorded, except that a `good` one may
@@ -184,8 +184,9 @@ least-squares curve, a curve's value at an age, its rounding, and that it's neve
 
 The next three are proved for a curve whose rounded offsets only rise or only fall. That all curves do is
 only tested.
-- The current code is within tolerance on every day before `retrim_on`, and the range is enough on every
-  day before `crystal_runs_out_on`. If one is null for never, that holds to the end of the look-ahead.
+- The current code is within tolerance on every day from today until `retrim_on`. The range is enough on
+  every day until `crystal_runs_out_on`, from today if the device is marked, and otherwise from
+  `predicted_for`. If one is null for never, that holds to the end of the look-ahead.
 - Over the look-ahead, no code in range stays within tolerance longer than the lasting code. If a
   `good` device's current code stays as long, it's the lasting code. Otherwise, none that stays as long is
   nearer the recommended one.

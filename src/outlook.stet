@@ -72,7 +72,12 @@ pub fn of(
   range = settings.trim()
   var outlook = Outlook { current_code: current_code(measurements, trims) }
   ahead = course_of(settings, measurements, advice, today) else return outlook
-  outlook.crystal_runs_out_on = ahead.runs_out_at(range).map(age => forecast.date_at(settings, age))
+
+  // A crystal that isn't marked may be beyond its range today, and aging into it.
+  predicted_at = time.days_between(settings.installed_on, advice.predicted_for)
+  watched = if advice.needs_new_crystal { ahead } else { Course { ..ahead, first: predicted_at } }
+  outlook.crystal_runs_out_on =
+    watched.runs_out_at(range).map(age => forecast.date_at(settings, age))
   outlook.error_today_ppb =
     outlook.current_code.map(code => ahead.offset_at(ahead.first) + range.correction(code))
 
