@@ -494,6 +494,59 @@ test "a range that's narrowed as a measurement is logged lets just one of them t
   })
 }
 
+// ## Serials
+
+fn add_serial(technician: TestClient, serial: Str) -> Reply {
+  technician.post("/devices", new_device("SERIAL").replace(`"SERIAL"`, json.quote(serial)))
+}
+
+fn rename(technician: TestClient, path: Str, serial: Str) -> Reply {
+  technician.patch(path, json.object().text("serial", serial).finish())
+}
+
+fn refuses_field(reply: Reply, name: Str) -> Bool {
+  reply.status() == 400 and reply.text_at("field") == name and reply.text_at("error").contains(name)
+}
+
+test "a serial with white space at either end, or a control character, is refused" {
+  with_server(() => {
+    ann = at_new_site("Oslo")
+    path = add_device(ann, "A-1")
+    for serial in [" A-1", "A-1 ", "A-1\u{a0}", "A-1\n", " ", "A\t1", "A\u{0}1"] {
+      expect refuses_field(add_serial(ann, serial), "serial")
+      expect refuses_field(rename(ann, path, serial), "serial")
+    }
+
+    expect found(ann) == "A-1"
+    expect add_serial(ann, "a-1").status() == 201 and add_serial(ann, "A 1").status() == 201
+    expect add_serial(ann, "A-1").status() == 409
+  })
+}
+
+test "a device that was saved with such a serial works as before, and can be renamed" {
+  with_server(() => {
+    ann = at_new_site("Oslo")
+    path = add_device(ann, "B-2")
+    by_hand("update device set serial = 'B-2 '")
+    expect ann.get(path).text_at("serial") == "B-2 " and found(ann) == "B-2 "
+    expect cells_of(ann.get("/visits.csv"))[1][0] == "'B-2 "
+
+    expect measure(ann, path, 9, 50).status() == 201 and put_trim(ann, path, 9, -5).status() == 200
+    expect ann.patch(path, `{"tolerance_ppb": 12}`).text_at("serial") == "B-2 "
+
+    // A client that sends back all of the settings isn't changing the serial.
+    expect rename(ann, path, "B-2 ").status() == 200
+
+    stay_off_for(day)
+    wait(5s)
+    expect predicted_for(ann, path) == "2027-03-02"
+
+    expect refuses_field(rename(ann, path, "B-3 "), "serial")
+    expect rename(ann, path, "B-2").text_at("serial") == "B-2"
+    expect refuses_field(rename(ann, path, "B-2 "), "serial")
+  })
+}
+
 // ## Tolerances
 
 test "a tolerance is optional, and stays until a patch changes or removes it" {
