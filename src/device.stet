@@ -3,11 +3,16 @@ import error
 import json { Json }
 import sql { Row }
 import time { Date }
+import unicode
 import ./aging { Age }
 import ./trim { Code, Ppb, Step, Tolerance, Trim }
 
 pub type Serial = Text where 1 <= it.char_count() <= 100
 pub type Interval = Age where it >= 1
+
+// Nobody can see these characters, so they'd let one device be entered twice. This isn't a rule of
+// the type, since devices that were saved with them still have to be read.
+pub fn is_tidy(serial: Str) -> Bool { unicode.trim(serial) == serial and not serial.has_controls() }
 
 pub data Settings is Row {
   serial: Serial,

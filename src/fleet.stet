@@ -45,6 +45,7 @@ pub fn add(edit tx: Tx, site: Site, take settings: Settings) -> Device {
     last today returned day
       and is_worked_out_from(row.device, [], [], day)
       and row.refit_at == end_of(day)
+      and device.is_tidy(row.device.settings.value.serial)
   }
 
   id: Id<Devices> = Id(random_id())
@@ -275,6 +276,8 @@ fn save(
   measurements: [Measurement],
   trims: [RecordedTrim],
 ) -> Device {
+  proved require settings.serial == saved.settings.value.serial or device.is_tidy(settings.serial)
+
   claim never uses Db.write except [db.Tx.save]
   claim before db.Tx.save<Devices, sql.OneOwner, Device>(_, _, _, row) {
     row.id == saved.id
