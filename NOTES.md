@@ -41,6 +41,8 @@
     `retrim_on` is today. Those are the ones of its greatest measured age, counting a null code as 0.
 18. A device is marked exactly when it's beyond its range on `predicted_for`, and one that isn't marked
     never runs out on or before that day.
+19. No device is added with, or renamed to, a serial that begins or ends with Unicode white space, or has a
+    control character. One that's already saved with such a serial works as any other does.
 
 ## Other rules
 
@@ -48,6 +50,7 @@
   The admin is trusted to hand out any site's tokens.
 - A site's devices and writes have no cap.
 - A serial is unique within its site. Another site's device gets 404, as if it didn't exist.
+- A patch that repeats a device's own serial isn't renaming it, so rule 19 doesn't refuse it.
 - A code's correction is the code times the step, and is added to the offset, so a crystal that runs
   fast gets a negative code. For a part whose register counts the other way, enter its codes negated.
 - The next visit is an interval after the last, or after the installation if there's been none. An

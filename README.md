@@ -35,6 +35,9 @@ Once it's listening, the admin adds a site and a technician, who adds a device a
 At its next visit, 999 days old, that device is predicted to run 90 ppb fast without its trim, so its
 code is -9.
 
+A new or changed serial gets 400 if it begins or ends with white space, or has a control character. Case
+matters, so `a-1` and `A-1` are two devices.
+
 Every measurement has to give `trim_code`, or it gets 400. That's the code that was set as it was taken,
 which has to be in the device's range, or `null` if there was no correction, whatever the range.
 
@@ -208,6 +211,8 @@ only tested.
 - The forecast and the six fields that are saved are worked out from the settings that are saved with
   them, and from the measurements and trims that were just fetched for that one device.
 - A measurement or a trim is only saved, and settings are only changed, if their codes are in range.
+- A device is only added with a serial, or given another, if that passes the check for white space and control
+  characters. That the check knows those characters, and that other serials are accepted, are only tested.
 - A page of devices, its total and the sheet are asked of the rows of the caller's site.
 - No route builds a search without waiting for a turn. That each site has just two is only tested.
 

@@ -49,6 +49,7 @@ pub fn add(edit tx: Tx, site: Site, take settings: Settings) -> Device {
   }
 
   id: Id<Devices> = Id(random_id())
+  check_new_serial(settings.serial)
   check_settings(edit tx, site, id, settings)
   day = today()
   added = work_out(id, settings, [], [], day)
@@ -73,6 +74,7 @@ pub fn change(edit tx: Tx, site: Site, id: Id<Devices>, patch: http.Patch<Settin
 
   saved = lock(edit tx, site, id)
   settings = patch.applied_to(saved.settings.value)
+  if settings.serial != saved.settings.value.serial { check_new_serial(settings.serial) }
   check_settings(edit tx, site, id, settings)
   measurements = measurements_of(edit tx, site, saved.id)
   for measurement in measurements {
@@ -89,6 +91,13 @@ pub fn change(edit tx: Tx, site: Site, id: Id<Devices>, patch: http.Patch<Settin
   }
 
   save(edit tx, site, saved, settings, measurements, trims)
+}
+
+fn check_new_serial(serial: Str) {
+  if not device.is_tidy(serial) {
+    refusal = error.bad_request("can't begin or end with white space, or have a control character")
+    fail error.with_field(refusal, "serial")
+  }
 }
 
 fn check_settings(edit tx: Tx, site: Site, id: Id<Devices>, settings: Settings) {
