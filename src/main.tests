@@ -1317,6 +1317,25 @@ test "a filter is refused just if some part of it asks for a state that doesn't 
   })
 }
 
+test "a parameter that the list or the sheet doesn't take is refused by name" {
+  with_server(() => {
+    ann = with_fleet()
+    for (target, name) in [
+      ("/devices?filtr=needs_new_crystal", "filtr"),
+      ("/devices?sort=headroom&Filter", "Filter"),
+      ("/visits.csv?srt=headroom", "srt"),
+      ("/visits.csv?limit=1", "limit"),
+      ("/visits.csv?filter=true&after=", "after"),
+    ] {
+      expect refuses_field(ann.get(target), name)
+    }
+
+    expect ann.get("/devices?filter=&sort=&limit=3&after=").int_at("items.size") == 3
+    expect ann.get("/devices?&%66ilter=needs_new_crystal&").int_at("total") == 1
+    expect ann.get("/visits.csv?").status() == 200
+  })
+}
+
 // ## The visit list
 
 fn cells_of(sheet: Reply) -> List<List<Text>> { csv.rows(sheet.body, ',') }
