@@ -1285,6 +1285,17 @@ const surroundings: List<Text> = [
 ]
 
 type Spelling = exact | capitals | padded | cut_short | other(Text)
+
+fn Spelling.of(self, word: Str) -> Text {
+  match self {
+    :exact => word
+    :capitals => word.upper_ascii()
+    :padded => "{word} "
+    :cut_short => word[1..]
+    :other(text) => text
+  }
+}
+
 data DrawnFilter { comparison: u8, state: outlook.TrimState, spelling: Spelling, within: List<u8> }
 
 test "a filter is refused just if some part of it asks for a state that doesn't exist" (
@@ -1293,15 +1304,7 @@ test "a filter is refused just if some part of it asks for a state that doesn't 
   with_server(() => {
     ann = at_new_site("Oslo")
     for one in drawn {
-      name = one.state.name
-      word: Text = match one.spelling {
-        :exact => "{name}"
-        :capitals => name.upper_ascii()
-        :padded => "{name} "
-        :cut_short => "{name[1..]}"
-        :other(text) => text.replace("\0", "")  // No filter may have a NUL.
-      }
-
+      word = one.spelling.of(one.state.name).replace("\0", "")  // No filter may have a NUL.
       at = one.comparison % comparisons.size
       quoted = word.replace(`\`, `\\`).replace(`"`, `\"`)
       var filter = comparisons[at].replace("WORD", "\"{quoted}\"")
@@ -1333,6 +1336,41 @@ test "a parameter that the list or the sheet doesn't take is refused by name" {
     expect ann.get("/devices?filter=&sort=&limit=3&after=").int_at("items.size") == 3
     expect ann.get("/devices?&%66ilter=needs_new_crystal&").int_at("total") == 1
     expect ann.get("/visits.csv?").status() == 200
+  })
+}
+
+// Each has a value that the list accepts.
+const parameters: List<(Text, Text)> = [
+  ("filter", "true"),
+  ("sort", "headroom"),
+  ("limit", "3"),
+  ("after", ""),
+]
+
+data DrawnParameter { like: u8, spelling: Spelling }
+
+test "a search is answered just if it takes every parameter that's sent" (
+  drawn: List<List<DrawnParameter>>,
+) {
+  with_server(() => {
+    ann = at_new_site("Oslo")
+    for query in drawn {
+      // It's a map since a parameter that's sent twice is refused too.
+      sent = Map.of(query, one => {
+        (name, value) = parameters[one.like % parameters.size]
+        word = one.spelling.of(name)
+        (word, copy (parameters.first_where(known => known.0 == word)?.1 else value))
+      })
+
+      text = sent.map((name, value) => "{name.percent_encode()}={value}").join("&")
+      for (route, taken) in [
+        ("/devices", ["filter", "sort", "limit", "after"][..]),
+        ("/visits.csv", ["filter", "sort"][..]),
+      ] {
+        reply = ann.get("{route}?{text}")
+        expect reply.status() == if sent.all((name, _) => taken.has(name)) { 200 } else { 400 }
+      }
+    }
   })
 }
 
