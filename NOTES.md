@@ -77,6 +77,7 @@
 - A day's offset comes from the fitted curve, and not from the rounded initial offset and rate that are shown.
 - The mean of the latest readings is compared with the tolerance exactly, without rounding.
 - Ages that are all 0 count as flat for want of a span. A long span whose rate comes out as 0 doesn't.
+- If a search has several parameters that it doesn't take, the first is named. Other routes ignore unknown ones.
 - A filter's `not in` checks its states as `in` does.
 - Each copy of the server runs two of a site's searches or sheets at a time. The others wait their
   turn, and get 429 after 15 seconds. That suits the default of 16 connections, or a larger `SQL_POOL`.

@@ -106,6 +106,9 @@ A list has up to `limit` (100) `items`, and a `next` to send as `after` if there
 that's sent again within a day, with the same `Idempotency-Key` header, is only made once, unless it's
 for a token.
 
+The list of devices takes only `filter`, `sort`, `limit` and `after`, and the sheet only `filter` and `sort`.
+Any other parameter gets a 400 that names it.
+
 In the sheet, a serial that has a digit or could run as a formula gets a `'` in front, so that a
 spreadsheet doesn't turn MAR12 into a date. Excel shows the mark, and anyone who loads the sheet into
 another program has to strip it.
@@ -240,7 +243,7 @@ on a device's trim.
 - That two readings never predict a change of over seven times their difference, at twice the later age.
 - That a trim in the future is refused, and that working out the six fields doesn't panic.
 - Searches on every field that a device shows, pages, and the sheet's cells.
-- That a misspelt state is refused, anywhere in a filter.
+- That a misspelt state is refused, anywhere in a filter, and so is a parameter that a search doesn't take.
 - That every device is refitted each midnight, even while others' refits fail.
 
 test/large_site.py runs the built server with 100,000 devices at one site, 10,000 measurements of one

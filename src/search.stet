@@ -2,6 +2,7 @@
 import error
 import filters
 import json { Json }
+import url
 import server/db
 import server/db_query { column }
 import server/http
@@ -31,6 +32,16 @@ pub fn in_turn<R>(caller: Technician, run: fn() -> R fails error.Error) -> R {
 }
 
 pub data Search is http.Query { filter: Text = "", sort: Text = "" }
+
+// The library ignores a parameter that no input reads, so a misspelt filter would list everything.
+pub fn refuse_other_parameters(request: http.Request, taken: [Str]) {
+  query = request.target().cut('?').1 else return
+  for parameter in url.parse_query(query) {
+    if not taken.has(parameter.name) {
+      fail error.with_field(error.bad_request("isn't a parameter of this route"), parameter.name)
+    }
+  }
+}
 
 pub fn Search.query(self, site: Site) -> db_query.Query {
   claim before devices_table(at) { at == site }
@@ -106,7 +117,12 @@ fn devices_table(site: Site) -> db_query.Table {
 // `total` counts the matches on all pages.
 data Found is Json { items: List<Device>, next: Text?, total: Int }
 
-fn list_devices(caller: Technician, search: Search, paging: owned.Wanted<100>) -> Found {
+fn list_devices(
+  caller: Technician,
+  request: http.Request,
+  search: Search,
+  paging: owned.Wanted<100>,
+) -> Found {
   claim before access.readable_devices(site) { site == caller.site }
 
   // The page and the total both come from the query on that site's rows.
@@ -122,6 +138,7 @@ fn list_devices(caller: Technician, search: Search, paging: owned.Wanted<100>) -
       and page.items == result.items
   }
 
+  refuse_other_parameters(request, ["filter", "sort", "limit", "after"])
   in_turn(caller, () => db.snapshot(tx => {
     query = search.query(caller.site)
     page = query.page_in<Device>(edit tx, paging.page())

@@ -31,10 +31,11 @@ data Visit is Csv, Row {
 }
 
 // It takes the same search as the list of devices, but puts the earliest visit first by default.
-fn export_visits(caller: Technician, wanted: Search) -> http.Response {
+fn export_visits(caller: Technician, request: http.Request, wanted: Search) -> http.Response {
   claim before access.readable_devices(site) { site == caller.site }
   claim before db_query.Query.select(query) { search.is_last_query(query) }
 
+  search.refuse_other_parameters(request, ["filter", "sort"])
   sort = if wanted.sort.is_blank() { "next_visit_on" } else { wanted.sort[..] }
   search.in_turn(caller, () => {
     query = Search { filter: wanted.filter, sort }.query(caller.site)
