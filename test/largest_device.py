@@ -48,6 +48,19 @@ def current_code_is_kept(token, path):
     assert shown["lasting_code"] == shown["current_code"] != shown["recommended_code"], text
 
 
+def every_reading_is_a_latest_one(token, path):
+    # One that's untrimmed holds the curve within tolerance, and the others are all just outside it.
+    sql(f"""
+        update measurement set age_days = {MAX_MEASUREMENTS},
+          offset_ppb = case when age_days = 1 then -1000 else 50.001 end,
+          trim_code = case when age_days > 1 then (select current_code from device) end""")
+    for tolerance, state in [(50.001, "unknown"), (50, "out")]:
+        with timed(f"the mean of {MAX_MEASUREMENTS - 1} readings"):
+            status, text = send(token, path, {"tolerance_ppb": tolerance}, "PATCH")
+        shown = json.loads(text)
+        assert (status, shown["trim_state"]) == (200, state) and abs(shown["error_today_ppb"]) < 50, text
+
+
 def every_trim_is_listed(token, path):
     ages, after = [], ""
     with timed("every page of trims"):
@@ -73,5 +86,6 @@ with running_server():
     largest = add_device(oslo)
     lasting_code_is_set(oslo, largest)
     current_code_is_kept(oslo, largest)
+    every_reading_is_a_latest_one(oslo, largest)
     every_trim_is_listed(oslo, largest)
     trims_are_deleted(oslo, largest)
