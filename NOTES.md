@@ -2,11 +2,6 @@
 
 ## Open questions for the owner
 
-- Should a `good` device get its current code as `lasting_code` even when another code lasts longer? The
-  ticket asks for it on every `good` device, but doesn't lift rule 12, so the rule is kept where they clash.
-  With a tolerance of 50, README.md's example is `good` with -5 set, which runs out in 3,063 days, while -9
-  outlasts the look-ahead. So its lasting code is still -9, and a technician who only compares the two
-  codes will retrim it. To give -5 there, rule 12 would have to leave out `good` devices.
 - Should an older reading with the current code make a device `out`, if every reading of the greatest age has
   another code? The ticket's "measurements of the greatest age whose `trim_code` is its current code" can be
   read either way. It doesn't here (rule 17), since a crystal may have aged into a code that once didn't suit it.
@@ -31,7 +26,7 @@
 11. By its curve, a device is within tolerance on every day from today until its `retrim_on`, and isn't
     on that day. Rule 17 is the one exception.
 12. No code in a device's range stays within tolerance longer than its `lasting_code`. Codes that last
-    to the end of the look-ahead count as lasting equally long.
+    to the end of the look-ahead count as lasting equally long. That holds for `good` devices too.
 13. Trims and tolerances never change a device's curve, visit dates, recommended code or mark.
 14. A lasting code is in its device's range, and within tolerance today.
 15. A `good` device's lasting code is its current code, if no other code lasts longer (rule 12). Every

@@ -109,9 +109,16 @@ for a token.
 The list of devices takes only `filter`, `sort`, `limit` and `after`, and the sheet only `filter` and `sort`.
 Any other parameter gets a 400 that names it.
 
-In the sheet, a serial that has a digit or could run as a formula gets a `'` in front, so that a
-spreadsheet doesn't turn MAR12 into a date. Excel shows the mark, and anyone who loads the sheet into
-another program has to strip it.
+In the sheet, some serials get a `'` in front, so that a spreadsheet doesn't turn MAR12 into a date, or run
+a formula. Excel shows the mark. These get one:
+- A serial with a digit from 0 to 9, unless it's a plain number of up to 11 digits with no leading zero.
+  So `A-1` and `007` do, and `12345` doesn't.
+- `true` and `false`, in any case.
+- One that could run as a formula, such as any that begins with `=`, `+`, `-` or `@`. If such a sign follows
+  a comma, a semicolon or a double quote, the mark goes inside the serial, as in `a;'-b`.
+
+The mark can't always be stripped to get the serial back, since it may be inside, or be the serial's own:
+`'abc` is written as it is. A program that needs exact serials should take them from `GET /devices`.
 
 A device has its `id`, its settings, and the fields below. A filter or a sort order can name any of
 them, as in `last_visit_on < 2027-01-01 or needs_new_crystal` and `-predicted_drift_ppb,headroom`.
@@ -138,6 +145,17 @@ For those last six, a day's offset is the curve's value, rounded as the predicti
 installed tomorrow takes that as today. They look ahead 7,305 days, or to `predicted_for` if that's later,
 and count anything beyond as never. A field is null for never, or if something that it needs is missing.
 The sheet ends with all of them but the error.
+
+## Limits
+
+- A measurement on the day of a trim never casts doubt on that trim. Even if it has another `trim_code`, the
+  trim's code stays current, so put the trim again if that's wrong.
+- A trim that's dated tomorrow hides today's, so delete a mistaken one.
+- `!=` matches nulls, so `lasting_code != current_code` also finds devices that lack either or both.
+- Pages can miss a device that changes between them, so plan a round from the sheet.
+- Serials sort by the database's collation, but filters compare their bytes. So `serial < "a"` needn't give
+  the devices that are listed before `a`.
+- Stop older releases before upgrading, since their writes leave the trim fields stale until the next refit.
 
 ## The curve
 

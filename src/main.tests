@@ -1143,6 +1143,7 @@ test "a filter picks among the site's own devices" {
     expect found(ann, "headroom <= 5 and not needs_new_crystal") == "fast slow"
     expect found(ann, "last_visit_on < 2024-07-01") == "slow steady"
     expect found(ann, "last_visit_on = null") == "new"
+    expect found(ann, "headroom != 0") == "fast new slow steady"
     expect found(ann, `serial contains "Lima"`) == ""
     expect found(ann, "headroom = 0 or true") == "fast new slow steady worn"
   })
@@ -1426,6 +1427,27 @@ test "a serial that looks like a date or a number is marked, so that a spreadshe
     for serial in lookalikes { _ = add_device(ann, serial) }
     expect cells_of(ann.get("/visits.csv"))[1..].map(cells => cells[0])
       == lookalikes.map(serial => "'{serial}")
+  })
+}
+
+test "the sheet marks just the serials that README.md says" {
+  with_server(() => {
+    ann = at_new_site("Oslo")
+    for (serial, cell) in [
+      ("12345", "12345"),
+      ("12345678901", "12345678901"),
+      ("123456789012", "'123456789012"),
+      ("A-1", "'A-1"),
+      ("True", "'True"),
+      ("-abc", "'-abc"),
+      ("a;-b", "a;'-b"),
+      ("a-b", "a-b"),
+      ("'abc", "'abc"),
+    ] {
+      path = add_device(ann, serial)
+      expect cells_of(ann.get("/visits.csv"))[1][0] == cell
+      _ = ann.delete(path)
+    }
   })
 }
 
