@@ -110,7 +110,7 @@ The list of devices takes only `filter`, `sort`, `limit` and `after`, and the sh
 Any other parameter gets a 400 that names it.
 
 In the sheet, some serials get a `'` in front, so that a spreadsheet doesn't turn MAR12 into a date, or run
-a formula. Excel shows the mark. These get one:
+a formula. Excel shows the mark. Leaving aside any `'` that they already begin with, these get one:
 - A serial with a digit from 0 to 9, unless it's a plain number of up to 11 digits with no leading zero.
   So `A-1` and `007` do, and `12345` doesn't.
 - `true` and `false`, in any case.
@@ -149,7 +149,7 @@ The sheet ends with all of them but the error.
 ## Limits
 
 - A measurement on the day of a trim never casts doubt on that trim. Even if it has another `trim_code`, the
-  trim's code stays current, so put the trim again if that's wrong.
+  trim's code stays current, so put the right one. If it has the trim's code, it can still make the device `out`.
 - A trim that's dated tomorrow hides today's, so delete a mistaken one.
 - `!=` matches nulls, so `lasting_code != current_code` also finds devices that lack either or both.
 - Pages can miss a device that changes between them, so plan a round from the sheet.

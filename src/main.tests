@@ -1443,6 +1443,8 @@ test "the sheet marks just the serials that README.md says" {
       ("a;-b", "a;'-b"),
       ("a-b", "a-b"),
       ("'abc", "'abc"),
+      ("'12345", "'12345"),
+      ("'A1", "''A1"),
     ] {
       path = add_device(ann, serial)
       expect cells_of(ann.get("/visits.csv"))[1][0] == cell
