@@ -107,7 +107,7 @@ that's sent again within a day, with the same `Idempotency-Key` header, is only 
 for a token.
 
 The list of devices takes only `filter`, `sort`, `limit` and `after`, and the sheet only `filter` and `sort`.
-Any other parameter gets a 400 that names it.
+Any other parameter gets a 400 that names it. Other routes ignore unknown parameters.
 
 In the sheet, some serials get a `'` in front, so that a spreadsheet doesn't turn MAR12 into a date, or run
 a formula. Excel shows the mark. Leaving aside any `'` that they already begin with, these get one:
@@ -122,7 +122,7 @@ The mark can't always be stripped to get the serial back, since it may be inside
 
 A device has its `id`, its settings, and the fields below. A filter or a sort order can name any of
 them, as in `last_visit_on < 2027-01-01 or needs_new_crystal` and `-predicted_drift_ppb,headroom`.
-A filter gets 400 if it compares `trim_state` by `=`, `!=` or `in` with a text that isn't exactly one of the
+A filter gets 400 if it compares `trim_state` by `=`, `!=`, `in` or `not in` with a text that isn't exactly one of the
 four states.
 
 | Field | |
