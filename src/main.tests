@@ -1,7 +1,5 @@
 // These tests run the real server beside an empty database, on a simulated network and clock.
-import csv
 import json
-import keys { FakeKeys }
 import sim
 import sql
 import tasks
@@ -15,62 +13,14 @@ import server/scenarios {
 import server/test_db
 import server/two_worlds
 import ./outlook
-
-with scenarios
-
-const admin_token: Str = "the admin's token for tests"
-
-// The test database accepts any client, so its password is empty.
-with Keys, KeyChecks =
-  FakeKeys.with_keys([("DATABASE_URL", "".bytes), ("ADMIN_TOKEN", admin_token.bytes)])
-
-fn with_server(scene: fn()) { test_db.run(main, database.Migrations.steps, scene) }
-
-fn with_token(name: Str, token: Str) -> TestClient {
-  as_user(name).with_header("authorization", "Bearer {token}")
+import ./scenes/helpers {
+  add_aging, add_device, add_measured, add_site, add_technician, admin, at_new_site, by_hand,
+  cells_of, figures, filtered, found, is_refused_by, measure, named, new_device, old_device,
+  outlook_in, predicted_for, put_trim, refuses_field, sign_in, stay_off_for, tolerating, trims,
+  with_fleet, with_saved_rows, with_server, with_token, with_trimmed_fleet, young_device,
 }
 
-fn admin() -> TestClient { with_token("admin", admin_token) }
-
-fn named(name: Str) -> Text { json.object().text("name", name).finish() }
-
-fn add_site(name: Str) -> Int { admin().post("/sites", named(name)).int_at("id") }
-
-fn add_technician(site: Int, name: Str) -> Int {
-  admin().post("/sites/{site}/technicians", named(name)).int_at("id")
-}
-
-fn sign_in(technician: Int) -> TestClient {
-  token = admin().post("/technicians/{technician}/token", "").text_at("token")
-  with_token("technician {technician}", token)
-}
-
-// Adds a site, and returns its technician.
-fn at_new_site(name: Str) -> TestClient { sign_in(add_technician(add_site(name), name)) }
-
-// A scene begins on 2027-03-01, when this device is 999 days old.
-fn new_device(serial: Str, installed_on: Str = "2024-06-05") -> Text {
-  """
-    \{"serial": "{serial}", "installed_on": "{installed_on}", "visit_interval_days": 900,
-      "trim_step_ppb": 10, "lowest_code": -20, "highest_code": 30}
-    """
-}
-
-// Returns the device's path.
-fn add_device(technician: TestClient, serial: Str) -> Text {
-  "/devices/{technician.post("/devices", new_device(serial)).text_at("id")}"
-}
-
-fn measure(
-  technician: TestClient,
-  path: Str,
-  age_days: Int,
-  offset_ppb: Int,
-  code: Int? = none,
-) -> Reply {
-  body = json.object().int("age_days", age_days).int("offset_ppb", offset_ppb)
-  technician.post("{path}/measurements", body.put("trim_code", code).finish())
-}
+with main
 
 // ## Sites and technicians
 
@@ -253,35 +203,6 @@ test "a retry doesn't log a measurement twice, even if a reply is lost" {
 
 // ## Readings that are close together
 
-// This device is 1,800 days old as a scene begins.
-const old_device: Str = """
-  \{"serial": "old", "installed_on": "2022-03-27", "visit_interval_days": 365,
-    "trim_step_ppb": 50, "lowest_code": -128, "highest_code": 127}
-  """
-
-// Adds a device and logs each (age, offset, trim_code). Returns the device's path.
-fn add_measured(technician: TestClient, settings: Str, readings: [(Int, Int, Int?)]) -> Text {
-  path = "/devices/{technician.post("/devices", settings).text_at("id")}"
-  for (age, offset, code) in readings {
-    expect measure(technician, path, age, offset, code).status() == 201
-  }
-
-  path
-}
-
-fn figures(shown: Reply) -> Text {
-  [
-    "initial_offset_ppb",
-    "aging_rate_ppb",
-    "predicted_offset_ppb",
-    "recommended_code",
-    "headroom",
-    "needs_new_crystal",
-  ]
-    .map(field => shown.json_at(field))
-    .join(" ")
-}
-
 test "a recheck gives a flat curve, unless there's a much earlier reading" {
   with_server(() => {
     ann = at_new_site("Oslo")
@@ -345,7 +266,7 @@ const steep_rows: Sql = """
   """
 
 test "a steep curve that was saved for a recheck is flat after the next night" {
-  test_db.run(main, database.Migrations.steps, inserts: [steep_rows], () => {
+  with_saved_rows(:current, steep_rows, () => {
     ann = sign_in(add_technician(1, "Ann"))
     expect found(ann, "needs_new_crystal") == "old"
 
@@ -357,12 +278,6 @@ test "a steep curve that was saved for a recheck is flat after the next night" {
 }
 
 // ## A trim code that's left out
-
-// This device is 99 days old as a scene begins.
-const young_device: Str = """
-  \{"serial": "young", "installed_on": "2026-11-22", "visit_interval_days": 900,
-    "trim_step_ppb": 10, "lowest_code": -128, "highest_code": 127}
-  """
 
 const without_code: Str = `{"age_days": 99, "offset_ppb": 20}`
 const with_code: Str = `{"age_days": 99, "offset_ppb": 20, "trim_code": -5}`
@@ -429,7 +344,7 @@ const codeless_rows: Sql = """
   """
 
 test "a measurement that was saved without a code is listed, and counts as untrimmed" {
-  test_db.run(main, database.Migrations.steps, inserts: [codeless_rows], () => {
+  with_saved_rows(:current, codeless_rows, () => {
     ann = sign_in(add_technician(1, "Ann"))
     path = "/devices/00000000-0000-4000-8000-000000000001"
     expect ann.get("{path}/measurements").json_at("items")
@@ -504,10 +419,6 @@ fn rename(technician: TestClient, path: Str, serial: Str) -> Reply {
   technician.patch(path, json.object().text("serial", serial).finish())
 }
 
-fn refuses_field(reply: Reply, name: Str) -> Bool {
-  reply.status() == 400 and reply.text_at("field") == name and reply.text_at("error").contains(name)
-}
-
 test "a serial with white space at either end, or a control character, is refused" {
   with_server(() => {
     ann = at_new_site("Oslo")
@@ -578,32 +489,7 @@ test "a tolerance has the limits of a step" {
   })
 }
 
-fn tolerating(ppb: Str) -> Text { young_device.replace("127", "127, \"tolerance_ppb\": {ppb}") }
-
 // ## Trims
-
-// Its offset is 70 today and 90 at its next visit, so its recommended code is -9.
-fn add_aging(technician: TestClient, serial: Str = "young", tolerance: Str = "12") -> Text {
-  settings = tolerating(tolerance).replace("young", serial)
-  add_measured(technician, settings, [(9, 50, none), (99, 20, -5)])
-}
-
-fn put_trim(technician: TestClient, path: Str, age_days: Int, code: Int) -> Reply {
-  technician.put("{path}/trims/{age_days}", json.object().int("code", code).finish())
-}
-
-// Returns the age and code of the trims on every page.
-fn trims(technician: TestClient, path: Str) -> List<(Int, Int)> {
-  var listed = List<(Int, Int)>(), after = ""
-  loop {
-    page = json.parse(technician.get("{path}/trims?limit=2&after={after}").body)
-    for item in page.at("items").items() {
-      listed.push((item.at("age_days").int(), item.at("code").int()))
-    }
-
-    after = page.at("next").opt_text() else return listed
-  }
-}
 
 test "a device's trims are put, replaced, listed by age and deleted" {
   with_server(() => {
@@ -698,21 +584,6 @@ test "a range that's narrowed as a trim is put lets just one of them through" {
 }
 
 // ## How long a trim lasts
-
-// Returns current_code, error_today_ppb, retrim_on, trim_state, lasting_code and
-// crystal_runs_out_on. A date is given as the days from the scene's first.
-fn outlook_in(shown: Reply) -> Text {
-  [
-    "current_code", "error_today_ppb", "retrim_on", "trim_state", "lasting_code",
-    "crystal_runs_out_on",
-  ]
-    .map(field => {
-      value = shown.json_at(field)
-      date = time.Date.parse(value.trim_chars("\"")) else return copy value.trim_chars("\"")
-      "day:{time.days_between(time.Date { year: 2027, month: 3, day: 1 }, date)}"
-    })
-    .join(" ")
-}
 
 test "the outlook follows the trim that's put, and the advice doesn't" {
   with_server(() => {
@@ -852,16 +723,6 @@ test "a flat curve can show that a trim is out but not that it's good, and no cu
   })
 }
 
-fn with_trimmed_fleet() -> TestClient {
-  ann = at_new_site("Oslo")
-  for (serial, code) in [("A", -8), ("B", -7), ("C", -9)] {
-    _ = put_trim(ann, add_aging(ann, serial), 99, code)
-  }
-
-  _ = add_aging(ann, "D")
-  ann
-}
-
 test "a round is planned by state and by the day that each trim runs out" {
   with_server(() => {
     ann = with_trimmed_fleet()
@@ -892,8 +753,7 @@ test "a trim goes out of tolerance overnight" {
 }
 
 test "a device that was saved before there were trims gets its outlook at its next refit" {
-  before_tolerances = database.Migrations.steps[..11]
-  test_db.run(main, before_tolerances, inserts: [steep_rows], () => {
+  with_saved_rows(:before_tolerances, steep_rows, () => {
     ann = sign_in(add_technician(1, "Ann"))
     path = "/devices/00000000-0000-4000-8000-000000000001"
     expect ann.get(path).json_at("tolerance_ppb") == "null"
@@ -1081,47 +941,6 @@ test "a reading that was saved before counts from the next refit, and on each da
 
 // ## Searching
 
-// Returns a technician whose site has these devices, beside a site with more of its own.
-//
-//     serial  age  offset  code  headroom
-//     fast     30     180   -18         2
-//     new
-//     slow     10    -250    25         5
-//     steady   20       5     0        20
-//     worn     40     210   -20         0
-fn with_fleet() -> TestClient {
-  (ann, bo) = (at_new_site("Oslo"), at_new_site("Lima"))
-  _ = add_device(ann, "new")
-  for (serial, age, offset) in [
-    ("worn", 40, 210),
-    ("slow", 10, -250),
-    ("fast", 30, 180),
-    ("steady", 20, 5),
-  ] {
-    _ = measure(ann, add_device(ann, serial), age, offset)
-    _ = measure(bo, add_device(bo, "{serial} in Lima"), age, offset)
-  }
-
-  ann
-}
-
-// Returns the serials on every page, and checks each page's total against them.
-fn found(technician: TestClient, filter: Str = "", sort: Str = "") -> Text {
-  var serials = List<Text>(), totals = List<Int>(), after = ""
-  loop {
-    reply =
-      technician.get("/devices?limit=2&filter={filter.percent_encode()}&sort={sort}&after={after}")
-    page = json.parse(reply.body)
-    for item in page.at("items").items() { serials.push(item.at("serial").text()) }
-    totals.push(page.at("total").int())
-    expect serials.size <= page.at("total").int()  // Pages that repeat would never end.
-    after = page.at("next").opt_text() else break
-  }
-
-  expect totals.all(total => total == serials.size)
-  serials.join(" ")
-}
-
 test "devices sort by drift, last visit or headroom, and the unmeasured come last" {
   with_server(() => {
     ann = with_fleet()
@@ -1217,10 +1036,6 @@ test "a search that makes no sense is refused" {
 }
 
 const search_routes: List<Text> = ["/devices", "/visits.csv"]
-
-fn filtered(technician: TestClient, route: Str, filter: Str) -> Reply {
-  technician.get("{route}?filter={filter.percent_encode()}")
-}
 
 test "a misspelt state is refused, with a list of the states" {
   with_server(() => {
@@ -1377,8 +1192,6 @@ test "a search is answered just if it takes every parameter that's sent" (
 
 // ## The visit list
 
-fn cells_of(sheet: Reply) -> List<List<Text>> { csv.rows(sheet.body, ',') }
-
 test "the visit list has the site's devices, with the earliest visit first" {
   with_server(() => {
     sheet = with_fleet().get("/visits.csv")
@@ -1454,17 +1267,6 @@ test "the sheet marks just the serials that README.md says" {
 }
 
 // ## The nightly refit
-
-// Time passes quickest while the server is off.
-fn stay_off_for(time_off: Duration) {
-  kill()
-  wait(time_off)
-  start([])
-}
-
-fn predicted_for(technician: TestClient, path: Str) -> Text {
-  technician.get(path).text_at("predicted_for")
-}
 
 test "every site's devices are refitted each midnight" {
   with_server(() => {
@@ -1569,16 +1371,6 @@ test "devices whose refits fail hold up no others, and are refitted once they're
 
 // ## What the database refuses
 
-// Runs a statement as another program would.
-fn by_hand(statement: sql.Statement) {
-  with db.Pool = db.new_pool(), db.Db = test_db.of_scene() { _ = db.execute(statement) }
-}
-
-fn is_refused_by(rule: Str, statement: sql.Statement) -> Bool {
-  by_hand(statement) catch refusal { return "{refusal.detail()}".contains(rule) }
-  false
-}
-
 test "a forecast that disagrees with its device can't be saved" {
   with_server(() => {
     ann = at_new_site("Oslo")
@@ -1653,7 +1445,7 @@ const earlier_rows: Sql = """
   """
 
 test "a database from before the checks is upgraded, and its devices are refitted" {
-  test_db.run(main, database.Migrations.steps[..8], inserts: [earlier_rows], () => {
+  with_saved_rows(:before_checks, earlier_rows, () => {
     ann = sign_in(add_technician(1, "Ann"))
     expect becomes_true(1m, () => found(ann, "predicted_for = 2027-03-01") == "new worn")
     expect found(ann, "predicted_offset_ppb = 210") == "worn"
