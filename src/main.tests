@@ -14,10 +14,10 @@ import server/test_db
 import server/two_worlds
 import ./outlook
 import ./scenes/helpers {
-  add_aging, add_device, add_measured, add_site, add_technician, admin, at_new_site, by_hand,
-  cells_of, figures, filtered, found, is_refused_by, measure, named, new_device, old_device,
-  outlook_in, predicted_for, put_trim, refuses_field, sign_in, stay_off_for, tolerating, trims,
-  with_fleet, with_saved_rows, with_server, with_token, with_trimmed_fleet, young_device,
+  TestDevice, add_device, example, post_device, rename, add_site, add_technician, admin,
+  at_new_site, by_hand, cells_of, figures, filtered, found, is_refused_by, measure, named,
+  outlook_in, predicted_for, put_trim, refuses_field, sign_in, stay_off_for, trims, with_fleet,
+  with_saved_rows, with_server, with_token, with_trimmed_fleet,
 }
 
 with main
@@ -69,10 +69,10 @@ test "a token works until it's replaced or its technician is removed, and never 
 test "a technician adds, reads and removes a device" {
   with_server(() => {
     ann = at_new_site("Oslo")
-    path = add_device(ann, "A-1")
+    path = add_device(ann)
     expect ann.get(path).text_at("serial") == "A-1"
     expect ann.get(path).json_at("trim_step_ppb") == "10.000"
-    expect ann.post("/devices", new_device("A-1")).text_at("code") == "serial_taken"
+    expect post_device(ann).text_at("code") == "serial_taken"
     expect ann.delete(path).status() == 204
     expect ann.get(path).status() == 404
   })
@@ -81,23 +81,24 @@ test "a technician adds, reads and removes a device" {
 test "a device that can't exist is refused" {
   with_server(() => {
     ann = at_new_site("Oslo")
-    for (good, bad) in [
-      (`"trim_step_ppb": 10`, `"trim_step_ppb": 0`),
-      (`"trim_step_ppb": 10`, `"trim_step_ppb": -10`),
-      (`"trim_step_ppb": 10`, `"trim_step_ppb": 10.0001`),
-      (`"trim_step_ppb": 10`, `"trim_step_ppb": 1000000000`),
-      (`"lowest_code": -20`, `"lowest_code": 31`),
-      (`"lowest_code": -20`, `"lowest_code": 0.5`),
-      (`"visit_interval_days": 900`, `"visit_interval_days": 0`),
-      ("2024-06-05", "2027-03-03"),
-      ("2024-06-05", "0000-01-01"),
-      ("A-1", ""),
+    for (field, bad) in [
+      ("trim_step_ppb", "0"),
+      ("trim_step_ppb", "-10"),
+      ("trim_step_ppb", "10.0001"),
+      ("trim_step_ppb", "1000000000"),
+      ("lowest_code", "31"),
+      ("lowest_code", "0.5"),
+      ("visit_interval_days", "0"),
+      ("installed_on", `"2027-03-03"`),
+      ("installed_on", `"0000-01-01"`),
+      ("serial", `""`),
     ] {
-      expect ann.post("/devices", new_device("A-1").replace(good, bad)).status() == 400
+      body = TestDevice {}.body(overrides: json.object().raw(field, bad))
+      expect ann.post("/devices", body).status() == 400
     }
 
     // It's already tomorrow in the east.
-    expect ann.post("/devices", new_device("A-1", installed_on: "2027-03-02")).status() == 201
+    expect post_device(ann, TestDevice { age_days: -1 }).status() == 201
   })
 }
 
@@ -106,9 +107,9 @@ test "a device is shared by its site's technicians, and hidden from everyone els
     oslo = add_site("Oslo")
     (ann, cy) = (sign_in(add_technician(oslo, "Ann")), sign_in(add_technician(oslo, "Cy")))
     bo = at_new_site("Lima")
-    path = add_device(ann, "A-1")
+    path = add_device(ann)
     expect bo.get(path).status() == 404 and bo.delete(path).status() == 404
-    expect bo.post("/devices", new_device("A-1")).status() == 201
+    expect post_device(bo).status() == 201
     expect admin().get(path).status() == 403 and anonymous().get(path).status() == 401
     expect cy.get(path).status() == 200
   })
@@ -119,7 +120,7 @@ test "a device is shared by its site's technicians, and hidden from everyone els
 test "the advice follows each measurement that's added or removed" {
   with_server(() => {
     ann = at_new_site("Oslo")
-    path = add_device(ann, "A-1")
+    path = add_device(ann)
     expect ann.get(path).json_at("recommended_code") == "null"
     expect measure(ann, path, 9, 50).int_at("device.recommended_code") == -5
 
@@ -143,8 +144,8 @@ test "the advice follows each measurement that's added or removed" {
 test "a fit uses only its own device's measurements" {
   with_server(() => {
     (ann, bo) = (at_new_site("Oslo"), at_new_site("Lima"))
-    (path, neighbor) = (add_device(ann, "A-1"), add_device(ann, "A-2"))
-    namesake = add_device(bo, "A-1")
+    (path, neighbor) = (add_device(ann), add_device(ann, TestDevice { serial: "A-2" }))
+    namesake = add_device(bo)
     others = measure(ann, neighbor, 9, 5_000).text_at("measurement.id")
     _ = measure(bo, namesake, 99, -5_000)
     expect measure(bo, path, 99, -5_000).status() == 404
@@ -164,16 +165,16 @@ test "a fit uses only its own device's measurements" {
 test "a measurement has to fit its device" {
   with_server(() => {
     ann = at_new_site("Oslo")
-    path = add_device(ann, "A-1")
+    path = add_device(ann)
     expect measure(ann, path, 1_001, 0).text_at("code") == "in_the_future"
     expect measure(ann, path, -1, 0).status() == 400
     expect measure(ann, path, 9, 1_000_000_001).status() == 400
 
-    trimmed = `{"age_days": 1000, "offset_ppb": 0.5, "trim_code": 30}`
-    refused = ann.post("{path}/measurements", trimmed.replace("30", "31"))
+    log = "{path}/measurements"
+    refused = ann.post(log, `{"age_days": 1000, "offset_ppb": 0.5, "trim_code": 31}`)
     expect refused.text_at("code") == "code_out_of_range"
 
-    added = ann.post("{path}/measurements", trimmed)
+    added = ann.post(log, `{"age_days": 1000, "offset_ppb": 0.5, "trim_code": 30}`)
     expect added.json_at("device.predicted_offset_ppb") == "-299.500"
     expect added.int_at("device.measurement_count") == 1
   })
@@ -182,7 +183,7 @@ test "a measurement has to fit its device" {
 test "measurements that are logged at once are all in the fit" {
   with_server(() => {
     ann = at_new_site("Oslo")
-    path = add_device(ann, "A-1")
+    path = add_device(ann)
     statuses =
       simulate(only: [], () => tasks.map_index(4, i => measure(ann, path, 9, 20 * i).status()))
     expect statuses == [201, 201, 201, 201]
@@ -193,7 +194,7 @@ test "measurements that are logged at once are all in the fit" {
 test "a retry doesn't log a measurement twice, even if a reply is lost" {
   with_server(() => {
     ann = at_new_site("Oslo")
-    (path, retrying) = (add_device(ann, "A-1"), ann.with_header("idempotency-key", "k"))
+    (path, retrying) = (add_device(ann), ann.with_header("idempotency-key", "k"))
     _ = simulate(only: [:lost_reply], () => measure(retrying, path, 9, 50))
     expect measure(retrying, path, 9, 50).status() == 201
     expect ann.get(path).int_at("measurement_count") == 1
@@ -203,10 +204,22 @@ test "a retry doesn't log a measurement twice, even if a reply is lost" {
 
 // ## Readings that are close together
 
+const old_device = TestDevice {
+  age_days: 1_800,
+  visit_interval_days: 365,
+  trim_step_ppb: 50,
+  lowest_code: -128,
+  highest_code: 127,
+}
+
 test "a recheck gives a flat curve, unless there's a much earlier reading" {
   with_server(() => {
     ann = at_new_site("Oslo")
-    path = add_measured(ann, old_device, [(1_799, 1_000, none), (1_800, 1_020, none)])
+    path = add_device(ann, TestDevice {
+      ..old_device,
+      measurements: [(1_799, 1_000, none), (1_800, 1_020, none)],
+    })
+
     flat = "1010.000 0.000 1010.000 -20 108 false"
     expect figures(ann.get(path)) == flat
 
@@ -227,7 +240,11 @@ test "a span of exactly a tenth is fitted, and one that's a day shorter isn't" {
   )
   with_server(() => {
     ann = at_new_site("Oslo")
-    path = add_measured(ann, old_device, [(age, 1_000, none), (1_800, 1_020, none)])
+    path = add_device(ann, TestDevice {
+      ..old_device,
+      measurements: [(age, 1_000, none), (1_800, 1_020, none)],
+    })
+
     expect figures(ann.get(path)) == expected
   })
 }
@@ -235,7 +252,10 @@ test "a span of exactly a tenth is fitted, and one that's a day shorter isn't" {
 test "a flat curve is the mean of every reading, each with its trim taken out" {
   with_server(() => {
     ann = at_new_site("Oslo")
-    path = add_measured(ann, old_device, [(1_790, 1_000, none), (1_795, 20, -20), (1_800, 55, -20)])
+    path = add_device(ann, TestDevice {
+      ..old_device,
+      measurements: [(1_790, 1_000, none), (1_795, 20, -20), (1_800, 55, -20)],
+    })
 
     // Codes -20 and -21 tie.
     expect figures(ann.get(path)) == "1025.000 0.000 1025.000 -20 108 false"
@@ -245,7 +265,11 @@ test "a flat curve is the mean of every reading, each with its trim taken out" {
 test "a device with a flat curve can still need a new crystal" {
   with_server(() => {
     ann = at_new_site("Oslo")
-    path = add_measured(ann, old_device, [(1_799, 7_000, none), (1_800, 7_020, none)])
+    path = add_device(ann, TestDevice {
+      ..old_device,
+      measurements: [(1_799, 7_000, none), (1_800, 7_020, none)],
+    })
+
     expect figures(ann.get(path)) == "7010.000 0.000 7010.000 -128 0 true"
   })
 }
@@ -285,7 +309,8 @@ const with_code: Str = `{"age_days": 99, "offset_ppb": 20, "trim_code": -5}`
 test "a measurement that doesn't give its trim code is refused, and changes nothing" {
   with_server(() => {
     ann = at_new_site("Oslo")
-    path = add_measured(ann, young_device, [(9, 50, none)])
+    path =
+      add_device(ann, TestDevice { ..example, tolerance_ppb: none, measurements: [(9, 50, none)] })
     before = ann.get(path).body
 
     refused = ann.post("{path}/measurements", without_code)
@@ -304,7 +329,7 @@ test "a measurement that doesn't give its trim code is refused, and changes noth
 test "a null trim code is accepted even if the range has no code 0" {
   with_server(() => {
     ann = at_new_site("Oslo")
-    path = add_measured(ann, young_device.replace("-128", "5").replace("127", "9"), [])
+    path = add_device(ann, TestDevice { age_days: 99, lowest_code: 5, highest_code: 9 })
     log = "{path}/measurements"
     expect ann.post(log, `{"age_days": 9, "offset_ppb": -70}`).status() == 400
 
@@ -323,7 +348,7 @@ test "a null trim code is accepted even if the range has no code 0" {
 test "another site's device is answered as a missing one, with or without a trim code" {
   with_server(() => {
     (ann, bo) = (at_new_site("Oslo"), at_new_site("Lima"))
-    (hidden, missing) = (add_device(ann, "A-1"), "/devices/00000000-0000-4000-8000-000000000001")
+    (hidden, missing) = (add_device(ann), "/devices/00000000-0000-4000-8000-000000000001")
     for (body, status) in [(without_code, 400), (with_code, 404)] {
       (one, other) =
         (bo.post("{hidden}/measurements", body), bo.post("{missing}/measurements", body))
@@ -360,8 +385,7 @@ test "a measurement that was saved without a code is listed, and counts as untri
 test "the advice follows a change of settings, and the curve doesn't move" {
   with_server(() => {
     ann = at_new_site("Oslo")
-    path = add_device(ann, "A-1")
-    for (age, offset) in [(9, 50), (99, 70)] { _ = measure(ann, path, age, offset) }
+    path = add_device(ann, TestDevice { measurements: [(9, 50, none), (99, 70, none)] })
 
     expect ann.patch(path, `{"visit_interval_days": 9900}`).int_at("recommended_code") == -11
     expect ann.patch(path, `{"trim_step_ppb": 20}`).int_at("recommended_code") == -5
@@ -376,7 +400,7 @@ test "the advice follows a change of settings, and the curve doesn't move" {
 test "a change is refused if the device or its measurements would no longer make sense" {
   with_server(() => {
     ann = at_new_site("Oslo")
-    (path, _) = (add_device(ann, "A-1"), add_device(ann, "A-2"))
+    (path, _) = (add_device(ann), add_device(ann, TestDevice { serial: "A-2" }))
     _ = ann.post("{path}/measurements", `{"age_days": 999, "offset_ppb": 0, "trim_code": 30}`)
     before = ann.get(path).body
 
@@ -398,7 +422,7 @@ test "a change is refused if the device or its measurements would no longer make
 test "a range that's narrowed as a measurement is logged lets just one of them through" {
   with_server(() => {
     ann = at_new_site("Oslo")
-    path = add_device(ann, "A-1")
+    path = add_device(ann)
     trimmed = `{"age_days": 9, "offset_ppb": 0, "trim_code": 30}`
     statuses = simulate(only: [], () => tasks.map_index(2, i => {
       if i == 0 { return ann.patch(path, `{"highest_code": 5}`).status() }
@@ -411,33 +435,26 @@ test "a range that's narrowed as a measurement is logged lets just one of them t
 
 // ## Serials
 
-fn add_serial(technician: TestClient, serial: Str) -> Reply {
-  technician.post("/devices", new_device("SERIAL").replace(`"SERIAL"`, json.quote(serial)))
-}
-
-fn rename(technician: TestClient, path: Str, serial: Str) -> Reply {
-  technician.patch(path, json.object().text("serial", serial).finish())
-}
-
 test "a serial with white space at either end, or a control character, is refused" {
   with_server(() => {
     ann = at_new_site("Oslo")
-    path = add_device(ann, "A-1")
+    path = add_device(ann)
     for serial in [" A-1", "A-1 ", "A-1\u{a0}", "A-1\n", " ", "A\t1", "A\u{0}1"] {
-      expect refuses_field(add_serial(ann, serial), "serial")
+      expect refuses_field(post_device(ann, TestDevice { serial }), "serial")
       expect refuses_field(rename(ann, path, serial), "serial")
     }
 
     expect found(ann) == "A-1"
-    expect add_serial(ann, "a-1").status() == 201 and add_serial(ann, "A 1").status() == 201
-    expect add_serial(ann, "A-1").status() == 409
+    for (serial, status) in [("a-1", 201), ("A 1", 201), ("A-1", 409)] {
+      expect post_device(ann, TestDevice { serial }).status() == status
+    }
   })
 }
 
 test "a device that was saved with such a serial works as before, and can be renamed" {
   with_server(() => {
     ann = at_new_site("Oslo")
-    path = add_device(ann, "B-2")
+    path = add_device(ann, TestDevice { serial: "B-2" })
     by_hand("update device set serial = 'B-2 '")
     expect ann.get(path).text_at("serial") == "B-2 " and found(ann) == "B-2 "
     expect cells_of(ann.get("/visits.csv"))[1][0] == "'B-2 "
@@ -463,9 +480,9 @@ test "a device that was saved with such a serial works as before, and can be ren
 test "a tolerance is optional, and stays until a patch changes or removes it" {
   with_server(() => {
     ann = at_new_site("Oslo")
-    expect ann.get(add_device(ann, "A-1")).json_at("tolerance_ppb") == "null"
+    expect ann.get(add_device(ann)).json_at("tolerance_ppb") == "null"
 
-    path = add_measured(ann, tolerating("12"), [])
+    path = add_device(ann, TestDevice { ..example, serial: "A-2", measurements: [] })
     for (change, shown) in [
       (`{"visit_interval_days": 30}`, "12.000"),
       (`{"tolerance_ppb": 0.001}`, "0.001"),
@@ -481,10 +498,12 @@ test "a tolerance is optional, and stays until a patch changes or removes it" {
 test "a tolerance has the limits of a step" {
   with_server(() => {
     ann = at_new_site("Oslo")
-    path = add_device(ann, "A-1")
+    path = add_device(ann)
     for bad in ["0", "-1", "0.0001", "1000000000.001"] {
-      expect ann.post("/devices", tolerating(bad)).status() == 400
-      expect ann.patch(path, json.object().raw("tolerance_ppb", bad).finish()).status() == 400
+      tolerance = json.object().raw("tolerance_ppb", bad)
+      body = TestDevice { ..example, serial: "A-2" }.body(overrides: tolerance)
+      expect ann.post("/devices", body).status() == 400
+      expect ann.patch(path, tolerance.finish()).status() == 400
     }
   })
 }
@@ -494,8 +513,8 @@ test "a tolerance has the limits of a step" {
 test "a device's trims are put, replaced, listed by age and deleted" {
   with_server(() => {
     ann = at_new_site("Oslo")
-    (path, neighbor) = (add_aging(ann, "A"), add_aging(ann, "B"))
-    _ = put_trim(ann, neighbor, 9, 1)
+    path = add_device(ann, example)
+    neighbor = add_device(ann, TestDevice { ..example, serial: "A-2", trims: [(9, 1)] })
     for (age, code) in [(100, -128), (9, -5), (0, 127), (9, -4)] {
       put = put_trim(ann, path, age, code)
       expect put.status() == 200 and put.body == ann.get(path).body
@@ -517,7 +536,7 @@ test "a device's trims are put, replaced, listed by age and deleted" {
 test "a trim's age and code are refused as a measurement's are" {
   with_server(() => {
     ann = at_new_site("Oslo")
-    path = add_aging(ann)
+    path = add_device(ann, example)
     for (age, code, why) in [(99, 128, "code_out_of_range"), (101, -8, "in_the_future")] {
       refused = put_trim(ann, path, age, code)
       expect refused.status() == 400 and refused.text_at("code") == why
@@ -530,7 +549,8 @@ test "a trim's age and code are refused as a measurement's are" {
     for age in ["-1", "36526", "1.5"] {
       refused = ann.put("{path}/trims/{age}", `{"code": -8}`)
       expect refused.status() == 400
-      expect refused.body == ann.post("{path}/measurements", with_code.replace("99", age)).body
+      measurement = json.object().raw("age_days", age).int("offset_ppb", 20).int("trim_code", -5)
+      expect refused.body == ann.post("{path}/measurements", measurement.finish()).body
     }
 
     expect trims(ann, path).is_empty()
@@ -540,8 +560,7 @@ test "a trim's age and code are refused as a measurement's are" {
 test "a change is refused if it would put any trim out of range or in the future" {
   with_server(() => {
     ann = at_new_site("Oslo")
-    path = add_aging(ann)
-    for (age, code) in [(9, 3), (99, -8), (100, -5)] { _ = put_trim(ann, path, age, code) }
+    path = add_device(ann, TestDevice { ..example, trims: [(9, 3), (99, -8), (100, -5)] })
     before = ann.get(path).body
 
     for (change, why) in [
@@ -561,8 +580,7 @@ test "a change is refused if it would put any trim out of range or in the future
 test "another site can't put, list or delete a device's trims" {
   with_server(() => {
     (ann, bo) = (at_new_site("Oslo"), at_new_site("Lima"))
-    path = add_aging(ann)
-    _ = put_trim(ann, path, 99, -8)
+    path = add_device(ann, TestDevice { ..example, trims: [(99, -8)] })
     expect put_trim(bo, path, 99, -7).status() == 404
     expect bo.get("{path}/trims").status() == 404
     expect bo.delete("{path}/trims/99").status() == 404
@@ -573,7 +591,7 @@ test "another site can't put, list or delete a device's trims" {
 test "a range that's narrowed as a trim is put lets just one of them through" {
   with_server(() => {
     ann = at_new_site("Oslo")
-    path = add_device(ann, "A-1")
+    path = add_device(ann)
     statuses = simulate(only: [], () => tasks.map_index(2, i => {
       if i == 0 { return ann.patch(path, `{"highest_code": 5}`).status() }
       put_trim(ann, path, 9, 30).status()
@@ -588,7 +606,7 @@ test "a range that's narrowed as a trim is put lets just one of them through" {
 test "the outlook follows the trim that's put, and the advice doesn't" {
   with_server(() => {
     ann = at_new_site("Oslo")
-    path = add_aging(ann)
+    path = add_device(ann, example)
     expect outlook_in(ann.get(path)) == "null null null unknown -8 null"
 
     for (code, expected) in [
@@ -609,8 +627,7 @@ test "the outlook follows the trim that's put, and the advice doesn't" {
 test "the outlook follows the tolerance, and the advice doesn't" {
   with_server(() => {
     ann = at_new_site("Oslo")
-    path = add_aging(ann)
-    _ = put_trim(ann, path, 99, -8)
+    path = add_device(ann, TestDevice { ..example, trims: [(99, -8)] })
     for (tolerance, expected) in [
       ("10", "-8 -10.000 day:901 good -8 null"),
       ("9.999", "-8 -10.000 day:0 out -7 null"),
@@ -630,8 +647,7 @@ test "the outlook follows the tolerance, and the advice doesn't" {
 test "a trim is only due if it runs out before the day of the next visit" {
   with_server(() => {
     ann = at_new_site("Oslo")
-    path = add_aging(ann)
-    _ = put_trim(ann, path, 99, -7)
+    path = add_device(ann, TestDevice { ..example, trims: [(99, -7)] })
     for (interval, state) in [(299, "good"), (300, "due")] {
       patched = ann.patch(path, json.object().int("visit_interval_days", interval).finish())
       expect outlook_in(patched) == "-7 0.000 day:299 {state} -8 null"
@@ -642,7 +658,7 @@ test "a trim is only due if it runs out before the day of the next visit" {
 test "the current code is the latest trim's, unless a later measurement has another" {
   with_server(() => {
     ann = at_new_site("Oslo")
-    path = add_aging(ann)
+    path = add_device(ann, example)
     stale = "null null null unknown -8 null"
     expect outlook_in(put_trim(ann, path, 9, -5)) == "-5 20.000 day:0 out -8 null"
     expect outlook_in(put_trim(ann, path, 9, -4)) == stale
@@ -665,7 +681,7 @@ test "the current code is the latest trim's, unless a later measurement has anot
 test "a narrower range runs out sooner" {
   with_server(() => {
     ann = at_new_site("Oslo")
-    path = add_aging(ann)
+    path = add_device(ann, example)
     for (lowest, ending, mark) in [
       (-10, "-8 day:3063", "false"),
       (-8, "-8 day:217", "true"),
@@ -679,8 +695,10 @@ test "a narrower range runs out sooner" {
 }
 
 // Its offset is 1,300 today, which is beyond its range, and 1,200 at its next visit.
-fn add_settling(technician: TestClient) -> Text {
-  add_measured(technician, tolerating("50"), [(9, 1_400, none), (99, 1_300, none)])
+const settling = TestDevice {
+  ..example,
+  tolerance_ppb: 50,
+  measurements: [(9, 1_400, none), (99, 1_300, none)],
 }
 
 test "a crystal that's aging into its range only runs out today if it's marked" {
@@ -691,7 +709,7 @@ test "a crystal that's aging into its range only runs out today if it's marked" 
   )
   with_server(() => {
     ann = at_new_site("Oslo")
-    shown = ann.patch(add_settling(ann), change)
+    shown = ann.patch(add_device(ann, settling), change)
     expect shown.json_at("needs_new_crystal") == mark
     expect shown.json_at("predicted_offset_ppb") == predicted
     expect outlook_in(shown) == "null null null unknown {ending}"
@@ -701,7 +719,7 @@ test "a crystal that's aging into its range only runs out today if it's marked" 
 test "a sound crystal that was saved as having run out is cleared at its next refit" {
   with_server(() => {
     ann = at_new_site("Oslo")
-    path = add_settling(ann)
+    path = add_device(ann, settling)
     by_hand("update device set crystal_runs_out_on = '2027-03-01'")
 
     stay_off_for(day)
@@ -714,11 +732,11 @@ test "a sound crystal that was saved as having run out is cleared at its next re
 test "a flat curve can show that a trim is out but not that it's good, and no curve shows neither" {
   with_server(() => {
     ann = at_new_site("Oslo")
-    flat = add_measured(ann, tolerating("12"), [(99, 70, none)])
+    flat = add_device(ann, TestDevice { ..example, measurements: [(99, 70, none)] })
     expect outlook_in(put_trim(ann, flat, 99, -7)) == "-7 0.000 null unknown -7 null"
     expect outlook_in(put_trim(ann, flat, 99, -5)) == "-5 20.000 day:0 out -7 null"
 
-    unmeasured = add_measured(ann, tolerating("12").replace("young", "new"), [])
+    unmeasured = add_device(ann, TestDevice { ..example, serial: "A-2", measurements: [] })
     expect outlook_in(put_trim(ann, unmeasured, 99, -5)) == "-5 null null unknown null null"
   })
 }
@@ -738,8 +756,7 @@ test "a round is planned by state and by the day that each trim runs out" {
 test "a trim goes out of tolerance overnight" {
   with_server(() => {
     ann = at_new_site("Oslo")
-    path = add_aging(ann)
-    _ = put_trim(ann, path, 99, -7)
+    path = add_device(ann, TestDevice { ..example, trims: [(99, -7)] })
     for (days, expected) in [
       (298, "-7 11.998 day:299 due -9 null"),
       (1, "-7 12.019 day:299 out -9 null"),
@@ -769,7 +786,7 @@ test "a device that was saved before there were trims gets its outlook at its ne
 test "of trims that are put at once, the one that's kept is the current one" {
   with_server(() => {
     ann = at_new_site("Oslo")
-    path = add_aging(ann)
+    path = add_device(ann, example)
     statuses =
       simulate(only: [], () => tasks.map_index(3, i => put_trim(ann, path, 99, -7 - i).status()))
     expect statuses == [200, 200, 200]
@@ -778,12 +795,14 @@ test "of trims that are put at once, the one that's kept is the current one" {
 }
 
 // ## Keeping the code that's set
-// With a tolerance of 50, the codes from -12 to -6 all last to the end of the look-ahead.
+
+// Its codes from -12 to -6 all last to the end of the look-ahead.
+const tolerant = TestDevice { ..example, tolerance_ppb: 50 }
 
 test "a good device's lasting code is its current one, until that trim is deleted" {
   with_server(() => {
     ann = at_new_site("Oslo")
-    path = add_aging(ann, tolerance: "50")
+    path = add_device(ann, tolerant)
     untrimmed = "null null null unknown -9 null"
     expect outlook_in(ann.get(path)) == untrimmed
 
@@ -805,11 +824,11 @@ test "a good device's lasting code is its current one, until that trim is delete
 test "a device that's out, due or unknown doesn't keep its code" {
   with_server(() => {
     ann = at_new_site("Oslo")
-    path = add_aging(ann, tolerance: "50")
+    path = add_device(ann, tolerant)
     expect outlook_in(put_trim(ann, path, 99, -13)) == "-13 -60.000 day:0 out -9 null"
     expect outlook_in(put_trim(ann, path, 99, -3)) == "-3 40.000 day:217 due -9 null"
 
-    flat = add_measured(ann, tolerating("50").replace("young", "flat"), [(99, 70, none)])
+    flat = add_device(ann, TestDevice { ..tolerant, serial: "A-2", measurements: [(99, 70, none)] })
     expect outlook_in(put_trim(ann, flat, 99, -5)) == "-5 20.000 null unknown -7 null"
   })
 }
@@ -817,7 +836,7 @@ test "a device that's out, due or unknown doesn't keep its code" {
 test "a good device doesn't keep a code that another outlasts" {
   with_server(() => {
     ann = at_new_site("Oslo")
-    path = add_aging(ann, tolerance: "50")
+    path = add_device(ann, tolerant)
     expect outlook_in(put_trim(ann, path, 99, -5)) == "-5 20.000 day:3063 good -9 null"
     expect outlook_in(put_trim(ann, path, 99, -4)) == "-4 30.000 day:901 good -9 null"
   })
@@ -827,10 +846,10 @@ test "filters, sort orders and the sheet show the code that's kept" {
   with_server(() => {
     ann = at_new_site("Oslo")
     for (serial, code) in [("A", -8), ("B", -3)] {
-      _ = put_trim(ann, add_aging(ann, serial, "50"), 99, code)
+      _ = add_device(ann, TestDevice { ..tolerant, serial, trims: [(99, code)] })
     }
 
-    _ = add_aging(ann, "C", "50")
+    _ = add_device(ann, TestDevice { ..tolerant, serial: "C" })
     expect found(ann, "lasting_code = -8") == "A"
     expect found(ann, sort: "lasting_code") == "B C A"
 
@@ -842,8 +861,7 @@ test "filters, sort orders and the sheet show the code that's kept" {
 test "a lasting code that an earlier release saved gives way to the current one at the next refit" {
   with_server(() => {
     ann = at_new_site("Oslo")
-    path = add_aging(ann, tolerance: "50")
-    _ = put_trim(ann, path, 99, -8)
+    path = add_device(ann, TestDevice { ..tolerant, trims: [(99, -8)] })
     by_hand("update device set lasting_code = -9")
     expect ann.get(path).int_at("lasting_code") == -9
 
@@ -855,30 +873,27 @@ test "a lasting code that an earlier release saved gives way to the current one 
 
 // ## A reading that's out of tolerance
 
-// It's 1,000 days old, and ran 150 ppb off today with -8 set, though its curve says 64.594.
-fn add_jumped(technician: TestClient) -> Text {
-  settings = tolerating("100").replace("2026-11-22", "2024-06-04").replace("900", "300")
-  path = add_measured(technician, settings, [
-    (9, 50, none),
-    (99, 70, none),
-    (400, 82, none),
-    (700, 87, none),
-    (1_000, 150, -8),
-  ])
-  expect put_trim(technician, path, 700, -8).status() == 200
-  path
+// It ran 150 ppb off today with -8 set, though its curve says 64.594.
+const jumped = TestDevice {
+  ..example,
+  serial: "jumped",
+  age_days: 1_000,
+  visit_interval_days: 300,
+  tolerance_ppb: 100,
+  measurements: [(9, 50, none), (99, 70, none), (400, 82, none), (700, 87, none), (1_000, 150, -8)],
+  trims: [(700, -8)],
 }
 
 test "a device whose latest reading is out of tolerance is out, until it's given another code" {
   with_server(() => {
     ann = at_new_site("Oslo")
-    path = add_jumped(ann)
+    path = add_device(ann, jumped)
     expect outlook_in(ann.get(path)) == "-8 64.594 day:0 out -15 null"
     expect ann.get(path).int_at("recommended_code") == -15
 
     is_out = `trim_state = "out"`
-    expect found(ann, is_out) == "young"
-    expect cells_of(filtered(ann, "/visits.csv", is_out))[1][0] == "young"
+    expect found(ann, is_out) == "jumped"
+    expect cells_of(filtered(ann, "/visits.csv", is_out))[1][0] == "jumped"
 
     expect outlook_in(put_trim(ann, path, 1_000, -15)) == "-15 -5.406 null good -15 null"
   })
@@ -887,7 +902,7 @@ test "a device whose latest reading is out of tolerance is out, until it's given
 test "a reading that's exactly at the tolerance is within it" {
   with_server(() => {
     ann = at_new_site("Oslo")
-    path = add_jumped(ann)
+    path = add_device(ann, jumped)
     for (change, expected) in [
       (`{"tolerance_ppb": 150}`, "-8 64.594 null good -8 null"),
       (`{"tolerance_ppb": 149.999}`, "-8 64.594 day:0 out -15 null"),
@@ -900,7 +915,7 @@ test "a reading that's exactly at the tolerance is within it" {
 test "the mean of the latest readings decides, and deleting one undoes it" {
   with_server(() => {
     ann = at_new_site("Oslo")
-    path = add_jumped(ann)
+    path = add_device(ann, jumped)
     for (age, offset, expected) in [
       (1_000, 50, "-8 60.500 day:4294 good"),
       (1_000, 51, "day:0 out"),
@@ -919,7 +934,13 @@ test "an untrimmed reading counts against code 0, even if the curve is flat" {
     each(([9, 50][..], "0 -41.062 day:0 out 9 null"), ([98][..], "0 -30.000 day:0 out 3 null"))
   with_server(() => {
     ann = at_new_site("Oslo")
-    path = add_measured(ann, tolerating("50").replace("900", "30"), [(99, -60, none)])
+    path = add_device(ann, TestDevice {
+      ..example,
+      visit_interval_days: 30,
+      tolerance_ppb: 50,
+      measurements: [(99, -60, none)],
+    })
+
     for age in earlier { _ = measure(ann, path, age, 0) }
     expect ann.get(path).text_at("trim_state") == "unknown"
     expect outlook_in(put_trim(ann, path, 9, 0)) == expected
@@ -929,7 +950,7 @@ test "an untrimmed reading counts against code 0, even if the curve is flat" {
 test "a reading that was saved before counts from the next refit, and on each day after" {
   with_server(() => {
     ann = at_new_site("Oslo")
-    path = add_jumped(ann)
+    path = add_device(ann, jumped)
     by_hand("update device set trim_state = 'good', retrim_on = '2035-06-01'")
     for days in 1..=2 {
       stay_off_for(day)
@@ -985,7 +1006,7 @@ fn serials(fields: [Shown]) -> Text { fields.map(field => field.serial).join(" "
 test "a filter or a sort order can name any field that a device shows" {
   with_server(() => {
     ann = with_fleet()
-    other = add_device(ann, "other")
+    other = add_device(ann, TestDevice { serial: "other" })
     _ = ann.patch(other, """
       \{"installed_on": "2025-01-01", "visit_interval_days": 1000, "trim_step_ppb": 2.5,
         "lowest_code": -100, "highest_code": 9, "tolerance_ppb": 30}
@@ -993,7 +1014,7 @@ test "a filter or a sort order can name any field that a device shows" {
     for (age, offset) in [(9, 50), (99, 70)] { _ = measure(ann, other, age, offset) }
     _ = put_trim(ann, other, 99, -30)
 
-    strict = add_aging(ann, "strict")
+    strict = add_device(ann, TestDevice { ..example, serial: "strict" })
     _ = ann.patch(strict, `{"lowest_code": -10}`)
     _ = put_trim(ann, strict, 99, -7)
 
@@ -1059,7 +1080,7 @@ test "a misspelt state is refused, with a list of the states" {
 test "a state can be compared with any text in other ways, and so can another field" {
   with_server(() => {
     ann = with_trimmed_fleet()
-    _ = ann.patch(add_aging(ann, "E"), `{"serial": "Due"}`)
+    _ = add_device(ann, TestDevice { ..example, serial: "Due" })
     for (filter, expected) in [
       (`trim_state in ("out", "due")`, "B C"),
       (`trim_state contains "OU"`, "C"),
@@ -1228,7 +1249,7 @@ test "the visit list takes a search, and no serial runs as a formula" {
     expect cells_of(sheet).map(cells => cells[0]) == ["serial", "worn", "fast"]
     expect ann.get("/visits.csv?sort=site_id").status() == 400
 
-    _ = add_device(ann, "=1+1")
+    _ = add_device(ann, TestDevice { serial: "=1+1" })
     expect ann.get("/visits.csv").body.contains("'=1+1")
   })
 }
@@ -1237,7 +1258,7 @@ test "a serial that looks like a date or a number is marked, so that a spreadshe
   with_server(() => {
     ann = at_new_site("Oslo")
     lookalikes = ["007", "1-2", "1E5", "3 Jan", "MAR12", "SEP-2"]
-    for serial in lookalikes { _ = add_device(ann, serial) }
+    for serial in lookalikes { _ = add_device(ann, TestDevice { serial }) }
     expect cells_of(ann.get("/visits.csv"))[1..].map(cells => cells[0])
       == lookalikes.map(serial => "'{serial}")
   })
@@ -1259,7 +1280,7 @@ test "the sheet marks just the serials that README.md says" {
       ("'12345", "'12345"),
       ("'A1", "''A1"),
     ] {
-      path = add_device(ann, serial)
+      path = add_device(ann, TestDevice { serial })
       expect cells_of(ann.get("/visits.csv"))[1][0] == cell
       _ = ann.delete(path)
     }
@@ -1271,7 +1292,7 @@ test "the sheet marks just the serials that README.md says" {
 test "every site's devices are refitted each midnight" {
   with_server(() => {
     (ann, bo) = (at_new_site("Oslo"), at_new_site("Lima"))
-    (measured, unmeasured) = (add_device(ann, "A-1"), add_device(bo, "B-1"))
+    (measured, unmeasured) = (add_device(ann), add_device(bo, TestDevice { serial: "B-1" }))
     _ = measure(ann, measured, 9, 50)
 
     for (before, after) in [("2027-03-01", "2027-03-02"), ("2027-03-02", "2027-03-03")] {
@@ -1287,8 +1308,7 @@ test "every site's devices are refitted each midnight" {
 test "missed nights are made up, and an overdue device can drift out of range" {
   with_server(() => {
     ann = at_new_site("Oslo")
-    path = add_device(ann, "A-1")
-    for (age, offset) in [(9, 95), (99, 145)] { _ = measure(ann, path, age, offset) }
+    path = add_device(ann, TestDevice { measurements: [(9, 95, none), (99, 145, none)] })
     expect ann.get(path).int_at("recommended_code") == -19
 
     stay_off_for(day * 1_000)
@@ -1301,7 +1321,7 @@ test "missed nights are made up, and an overdue device can drift out of range" {
 test "a refit doesn't undo a measurement that's logged as it runs" {
   with_server(() => {
     ann = at_new_site("Oslo")
-    path = add_device(ann, "A-1")
+    path = add_device(ann)
     _ = measure(ann, path, 9, 50)
     kill()
     wait(day)
@@ -1345,9 +1365,12 @@ test "devices whose refits fail hold up no others, and are refitted once they're
 
   with_server(() => {
     (ann, bo) = (at_new_site("Oslo"), at_new_site("Lima"))
-    for number in 1..=3 { _ = measure(ann, add_device(ann, "bad-{number}"), 7, 50) }
+    for number in 1..=3 {
+      _ = add_device(ann, TestDevice { serial: "bad-{number}", measurements: [(7, 50, none)] })
+    }
+
     for technician in [ann, bo] {
-      _ = measure(technician, add_device(technician, "good"), 9, 50)
+      _ = add_device(technician, TestDevice { serial: "good", measurements: [(9, 50, none)] })
     }
 
     damage.inflict()
@@ -1376,7 +1399,7 @@ test "a forecast that disagrees with its device can't be saved" {
     ann = at_new_site("Oslo")
 
     // Codes -3 and -4 tie, so it has code -3 and a headroom of 17.
-    _ = measure(ann, add_device(ann, "A-1"), 9, 35)
+    _ = measure(ann, add_device(ann), 9, 35)
 
     expect is_refused_by("code_in_range", "update device set recommended_code = 31")
     expect is_refused_by("code_is_nearest", "update device set recommended_code = -4")
@@ -1398,7 +1421,7 @@ test "a forecast that disagrees with its device can't be saved" {
 test "measurements that disagree with their device can't be saved" {
   with_server(() => {
     ann = at_new_site("Oslo")
-    (path, _) = (add_device(ann, "A-1"), add_device(ann, "A-2"))
+    (path, _) = (add_device(ann), add_device(ann, TestDevice { serial: "A-2" }))
     _ = ann.post("{path}/measurements", `{"age_days": 9, "offset_ppb": 0, "trim_code": -20}`)
     _ = ann.post("{path}/measurements", `{"age_days": 99, "offset_ppb": 500, "trim_code": 30}`)
 
@@ -1423,7 +1446,7 @@ test "measurements that disagree with their device can't be saved" {
 test "a trim that's outside its device's range can't be saved" {
   with_server(() => {
     ann = at_new_site("Oslo")
-    _ = put_trim(ann, add_device(ann, "A-1"), 9, 30)
+    _ = put_trim(ann, add_device(ann), 9, 30)
 
     rule = "device_fits_its_trims"
     expect is_refused_by(rule, "update device_trim set code = 31")
@@ -1469,7 +1492,7 @@ test "advice is saved at ties, at the ends of a range, and for the widest codes"
       ("0.001", -2_147_483_648, 2_147_483_647, 1_000_000_000, "-2147483648 0 true"),
       ("0.001", -2_147_483_648, 2_147_483_647, -1_000_000_000, "2147483647 0 true"),
     ] {
-      path = add_device(ann, "A-{at}")
+      path = add_device(ann, TestDevice { serial: "A-{at}" })
       range = json.object().int("lowest_code", lowest).int("highest_code", highest)
       expect ann.patch(path, range.raw("trim_step_ppb", step).finish()).status() == 200
       expect measure(ann, path, 9, offset).status() == 201
@@ -1596,7 +1619,7 @@ fn Model.act(edit self, technician: TestClient, action: Action) {
     }
     :replace_crystal(slot) => {
       expect technician.delete(@path).status() == 204
-      self = Model { path: add_device(technician, "A-{slot % 2}") }
+      self = Model { path: add_device(technician, TestDevice { serial: "A-{slot % 2}" }) }
     }
     :stay_off => {}
   }
@@ -1689,7 +1712,7 @@ fn Model.outlook(self, today: Int, due_at: Int, recommended: Int?) -> Expected {
 }
 
 fn Model.expect_shown(self, shown: Reply) {
-  installed_on = time.Date { year: 2024, month: 6, day: 5 }
+  installed_on = TestDevice {}.installed_on()
   last_age = @readings.map(one => one.age).max()
   due_at = (last_age else 0) + @interval
   today = time.days_between(installed_on, time.date(Clock.now()))
@@ -1743,8 +1766,10 @@ test "every device agrees with a plain model, whatever is done to it and to the 
   with_server(() => {
     (ann, bo) = (at_new_site("Oslo"), at_new_site("Lima"))
     technicians = [copy ann, ann, bo]
-    var models =
-      List.filled_by(3, slot => Model { path: add_device(technicians[slot], "A-{slot % 2}") })
+    var models = List.filled_by(3, slot => Model {
+      path: add_device(technicians[slot], TestDevice { serial: "A-{slot % 2}" }),
+    })
+
     for action in first_actions + actions {
       match action {
         :log(slot, ..)
@@ -1774,7 +1799,7 @@ fn set_up_site(name: Str) -> Customer {
   (stays, leaves) = (add_technician(site, name), add_technician(site, "{name} too"))
   technician = sign_in(stays)
   for number in 1..=2 {
-    path = add_device(technician, "{name}-{number}")
+    path = add_device(technician, TestDevice { serial: "{name}-{number}" })
     for age in [9, 99] { _ = measure(technician, path, age, age) }
     next = technician.get("{path}/measurements?limit=1").text_at("next")
     _ = technician.get("{path}/measurements?after={next}")
@@ -1826,9 +1851,9 @@ test "a site's replies are the same whether or not another site has a device" {
   set_time_limit(5m)
   two_worlds.run(with_server, worlds => {
     (ann, bo) = (at_new_site("Oslo"), at_new_site("Lima"))
-    own = add_device(bo, "B-1")
+    own = add_device(bo, TestDevice { serial: "B-1" })
     _ = worlds.secretly(owner: ann, outsiders: [bo, admin()], () => {
-      added = with_key(ann).post("/devices", new_device("A-1"))
+      added = post_device(with_key(ann))
       path = "/devices/{added.text_at("id")}"
       _ = measure(ann, path, 9, 200)
       _ = put_trim(ann, path, 9, -20)
@@ -1836,13 +1861,9 @@ test "a site's replies are the same whether or not another site has a device" {
     })
 
     // Bo takes Ann's serial, and then sends her very request under her key, twice.
-    for serial in ["A-1", "B-1"] {
-      expect bo.patch(own, `{"serial": "SERIAL"}`.replace("SERIAL", serial)).status() == 200
-    }
+    for serial in ["A-1", "B-1"] { expect rename(bo, own, serial).status() == 200 }
 
-    for _ in 0..2 {
-      expect with_key(bo).post("/devices", new_device("A-1")).status() == 201
-    }
+    for _ in 0..2 { expect post_device(with_key(bo)).status() == 201 }
 
     expect measure(bo, own, 9, 0).status() == 201
     worlds.also_get(searches)
@@ -1853,8 +1874,8 @@ test "a site's replies are the same whether another site measures a device or de
   set_time_limit(5m)
   two_worlds.run(with_server, worlds => {
     (ann, bo) = (at_new_site("Oslo"), at_new_site("Lima"))
-    (hidden, _) = (add_device(ann, "A-1"), add_device(ann, "B-1"))
-    (own, _) = (add_device(bo, "A-1"), add_device(bo, "B-1"))
+    (hidden, _) = (add_device(ann), add_device(ann, TestDevice { serial: "B-1" }))
+    (own, _) = (add_device(bo), add_device(bo, TestDevice { serial: "B-1" }))
     cursor = ann.get("/devices?limit=1").text_at("next")
     _ = worlds.secretly_either(
       owner: ann,

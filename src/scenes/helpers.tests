@@ -51,47 +51,65 @@ pub fn at_new_site(name: Str) -> TestClient { sign_in(add_technician(add_site(na
 
 // ## Devices
 
-// A scene begins on 2027-03-01, when this device is 999 days old.
-pub fn new_device(serial: Str, installed_on: Str = "2024-06-05") -> Text {
-  """
-    \{"serial": "{serial}", "installed_on": "{installed_on}", "visit_interval_days": 900,
-      "trim_step_ppb": 10, "lowest_code": -20, "highest_code": 30}
-    """
+// Every scene begins on this day.
+const first_day = time.Date { year: 2027, month: 3, day: 1 }
+
+// A device's settings, and what's logged and put once it has been added.
+pub data TestDevice {
+  serial: Text = "A-1",
+  age_days: Int = 999,  // On the first day, so this one was installed on 2024-06-05.
+  visit_interval_days: Int = 900,
+  trim_step_ppb: Int = 10,
+  lowest_code: Int = -20,
+  highest_code: Int = 30,
+  tolerance_ppb: Int? = none,
+  measurements: List<(Int, Int, Int?)> = [],  // Each is an age, an offset and a trim_code.
+  trims: List<(Int, Int)> = [],               // Each is an age and a code.
 }
 
-// This device is 1,800 days old as a scene begins.
-pub const old_device: Str = """
-  \{"serial": "old", "installed_on": "2022-03-27", "visit_interval_days": 365,
-    "trim_step_ppb": 50, "lowest_code": -128, "highest_code": 127}
-  """
-
-// This device is 99 days old as a scene begins.
-pub const young_device: Str = """
-  \{"serial": "young", "installed_on": "2026-11-22", "visit_interval_days": 900,
-    "trim_step_ppb": 10, "lowest_code": -128, "highest_code": 127}
-  """
-
-pub fn tolerating(ppb: Str) -> Text { young_device.replace("127", "127, \"tolerance_ppb\": {ppb}") }
-
-// Returns the device's path.
-pub fn add_device(technician: TestClient, serial: Str) -> Text {
-  "/devices/{technician.post("/devices", new_device(serial)).text_at("id")}"
+// This is README.md's device. Its offset is 70 today and 90 at its next visit, so its recommended
+// code is -9.
+pub const example = TestDevice {
+  age_days: 99,
+  lowest_code: -128,
+  highest_code: 127,
+  tolerance_ppb: 12,
+  measurements: [(9, 50, none), (99, 20, -5)],
 }
 
-// Adds a device and logs each (age, offset, trim_code). Returns the device's path.
-pub fn add_measured(technician: TestClient, settings: Str, readings: [(Int, Int, Int?)]) -> Text {
-  path = "/devices/{technician.post("/devices", settings).text_at("id")}"
-  for (age, offset, code) in readings {
+pub fn TestDevice.installed_on(self) -> time.Date {
+  first_day.plus_days(-@age_days) else panic("that's a date")
+}
+
+// Returns its settings as JSON. A field that's in `overrides` keeps the value that it has there.
+pub fn TestDevice.body(self, take overrides: json.Writer = json.object()) -> Text {
+  settings = overrides.text("serial", @serial)
+    .put("installed_on", @installed_on())
+    .int("visit_interval_days", @visit_interval_days)
+    .int("trim_step_ppb", @trim_step_ppb)
+    .int("lowest_code", @lowest_code)
+    .int("highest_code", @highest_code)
+  tolerance = @tolerance_ppb else return settings.finish()
+  settings.int("tolerance_ppb", tolerance).finish()
+}
+
+pub fn post_device(technician: TestClient, device: TestDevice = TestDevice {}) -> Reply {
+  technician.post("/devices", device.body())
+}
+
+// Adds the device with its measurements and trims, and returns its path.
+pub fn add_device(technician: TestClient, device: TestDevice = TestDevice {}) -> Text {
+  path = "/devices/{post_device(technician, device).text_at("id")}"
+  for (age, offset, code) in device.measurements {
     expect measure(technician, path, age, offset, code).status() == 201
   }
 
+  for (age, code) in device.trims { expect put_trim(technician, path, age, code).status() == 200 }
   path
 }
 
-// Its offset is 70 today and 90 at its next visit, so its recommended code is -9.
-pub fn add_aging(technician: TestClient, serial: Str = "young", tolerance: Str = "12") -> Text {
-  settings = tolerating(tolerance).replace("young", serial)
-  add_measured(technician, settings, [(9, 50, none), (99, 20, -5)])
+pub fn rename(technician: TestClient, path: Str, serial: Str) -> Reply {
+  technician.patch(path, json.object().text("serial", serial).finish())
 }
 
 pub fn measure(
@@ -119,15 +137,16 @@ pub fn put_trim(technician: TestClient, path: Str, age_days: Int, code: Int) -> 
 //     worn     40     210   -20         0
 pub fn with_fleet() -> TestClient {
   (ann, bo) = (at_new_site("Oslo"), at_new_site("Lima"))
-  _ = add_device(ann, "new")
+  _ = add_device(ann, TestDevice { serial: "new" })
   for (serial, age, offset) in [
     ("worn", 40, 210),
     ("slow", 10, -250),
     ("fast", 30, 180),
     ("steady", 20, 5),
   ] {
-    _ = measure(ann, add_device(ann, serial), age, offset)
-    _ = measure(bo, add_device(bo, "{serial} in Lima"), age, offset)
+    device = TestDevice { serial, measurements: [(age, offset, none)] }
+    _ = add_device(ann, device)
+    _ = add_device(bo, TestDevice { ..device, serial: "{serial} in Lima" })
   }
 
   ann
@@ -136,10 +155,10 @@ pub fn with_fleet() -> TestClient {
 pub fn with_trimmed_fleet() -> TestClient {
   ann = at_new_site("Oslo")
   for (serial, code) in [("A", -8), ("B", -7), ("C", -9)] {
-    _ = put_trim(ann, add_aging(ann, serial), 99, code)
+    _ = add_device(ann, TestDevice { ..example, serial, trims: [(99, code)] })
   }
 
-  _ = add_aging(ann, "D")
+  _ = add_device(ann, TestDevice { ..example, serial: "D" })
   ann
 }
 
@@ -168,7 +187,7 @@ pub fn outlook_in(shown: Reply) -> Text {
     .map(field => {
       value = shown.json_at(field)
       date = time.Date.parse(value.trim_chars("\"")) else return copy value.trim_chars("\"")
-      "day:{time.days_between(time.Date { year: 2027, month: 3, day: 1 }, date)}"
+      "day:{time.days_between(first_day, date)}"
     })
     .join(" ")
 }
