@@ -16,8 +16,8 @@ import ./outlook
 import ./scenes/helpers {
   TestDevice, add_device, example, post_device, rename, add_site, add_technician, admin,
   at_new_site, by_hand, cells_of, figures, filtered, found, is_refused_by, measure, named,
-  outlook_in, predicted_for, put_trim, refuses_field, sign_in, stay_off_for, trims, with_fleet,
-  with_saved_rows, with_server, with_token, with_trimmed_fleet,
+  outlook_in, pass_nights, predicted_for, put_trim, refuses_field, sign_in, stay_off_for, trims,
+  with_fleet, with_saved_rows, with_server, with_token, with_trimmed_fleet,
 }
 
 with main
@@ -294,8 +294,7 @@ test "a steep curve that was saved for a recheck is flat after the next night" {
     ann = sign_in(add_technician(1, "Ann"))
     expect found(ann, "needs_new_crystal") == "old"
 
-    stay_off_for(day)
-    wait(5s)
+    pass_nights(1)
     expect figures(ann.get("/devices/00000000-0000-4000-8000-000000000001"))
       == "1010.000 0.000 1010.000 -20 108 false"
   })
@@ -465,8 +464,7 @@ test "a device that was saved with such a serial works as before, and can be ren
     // A client that sends back all of the settings isn't changing the serial.
     expect rename(ann, path, "B-2 ").status() == 200
 
-    stay_off_for(day)
-    wait(5s)
+    pass_nights(1)
     expect predicted_for(ann, path) == "2027-03-02"
 
     expect refuses_field(rename(ann, path, "B-3 "), "serial")
@@ -722,8 +720,7 @@ test "a sound crystal that was saved as having run out is cleared at its next re
     path = add_device(ann, settling)
     by_hand("update device set crystal_runs_out_on = '2027-03-01'")
 
-    stay_off_for(day)
-    wait(5s)
+    pass_nights(1)
     expect ann.get(path).json_at("crystal_runs_out_on") == "null"
     expect ann.get(path).int_at("recommended_code") == -120
   })
@@ -762,8 +759,7 @@ test "a trim goes out of tolerance overnight" {
       (1, "-7 12.019 day:299 out -9 null"),
       (1, "-7 12.041 day:300 out -9 null"),
     ] {
-      stay_off_for(day * days)
-      wait(5s)
+      pass_nights(days)
       expect outlook_in(ann.get(path)) == expected
     }
   })
@@ -777,8 +773,7 @@ test "a device that was saved before there were trims gets its outlook at its ne
     expect outlook_in(ann.get(path)) == "null null null unknown null null"
     by_hand("update measurement set offset_ppb = 7000")
 
-    stay_off_for(day)
-    wait(5s)
+    pass_nights(1)
     expect outlook_in(ann.get(path)) == "null null null unknown null day:1"
   })
 }
@@ -865,8 +860,7 @@ test "a lasting code that an earlier release saved gives way to the current one 
     by_hand("update device set lasting_code = -9")
     expect ann.get(path).int_at("lasting_code") == -9
 
-    stay_off_for(day)
-    wait(5s)
+    pass_nights(1)
     expect outlook_in(ann.get(path)) == "-8 -9.914 null good -8 null"
   })
 }
@@ -953,8 +947,7 @@ test "a reading that was saved before counts from the next refit, and on each da
     path = add_device(ann, jumped)
     by_hand("update device set trim_state = 'good', retrim_on = '2035-06-01'")
     for days in 1..=2 {
-      stay_off_for(day)
-      wait(5s)
+      pass_nights(1)
       expect outlook_in(ann.get(path)).ends_with("day:{days} out -15 null")
     }
   })
@@ -1096,8 +1089,8 @@ test "a state can be compared with any text in other ways, and so can another fi
   })
 }
 
-// The first seven ask whether the state is that word, and the others don't.
-const comparisons: List<Text> = [
+// These ask whether the state is that word.
+const state_equalities: List<Text> = [
   "trim_state = WORD",
   "WORD = trim_state",
   "trim_state != WORD",
@@ -1105,6 +1098,9 @@ const comparisons: List<Text> = [
   "trim_state in (WORD)",
   `trim_state in ("out", WORD, "due")`,
   `trim_state not in ("good", WORD)`,
+]
+
+const other_comparisons: List<Text> = [
   "trim_state >= WORD",
   "WORD > trim_state",
   "trim_state starts_with WORD",
@@ -1138,18 +1134,20 @@ data DrawnFilter { comparison: u8, state: outlook.TrimState, spelling: Spelling,
 test "a filter is refused just if some part of it asks for a state that doesn't exist" (
   drawn: List<DrawnFilter>,
 ) {
+  comparisons = state_equalities + other_comparisons
   with_server(() => {
     ann = at_new_site("Oslo")
     for one in drawn {
       word = one.spelling.of(one.state.name).replace("\0", "")  // No filter may have a NUL.
-      at = one.comparison % comparisons.size
+      comparison = comparisons[one.comparison % comparisons.size]
       quoted = word.replace(`\`, `\\`).replace(`"`, `\"`)
-      var filter = comparisons[at].replace("WORD", "\"{quoted}\"")
+      var filter = comparison.replace("WORD", "\"{quoted}\"")
       for choice in one.within.first_items(8) {
         filter = surroundings[choice % surroundings.size].replace("PART", filter)
       }
 
-      is_misspelt = at < 7 and not ["unknown", "out", "due", "good"].has(word)
+      is_misspelt =
+        state_equalities.has(comparison) and not ["unknown", "out", "due", "good"].has(word)
       for route in search_routes {
         expect filtered(ann, route, filter).status() == if is_misspelt { 400 } else { 200 }
       }
@@ -1890,7 +1888,6 @@ test "a site's replies are the same whether another site measures a device or de
     worlds.also_get(searches + ["/devices?after={cursor}"])
 
     // The night's refit reads every site's devices.
-    stay_off_for(day)
-    wait(5s)
+    pass_nights(1)
   })
 }

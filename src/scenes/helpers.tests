@@ -4,7 +4,7 @@ import json
 import sql
 import time
 import server/db { Schema }
-import server/scenarios { Reply, TestClient, as_user, kill, start, wait }
+import server/scenarios { Reply, TestClient, as_user, day, kill, start, wait }
 import server/test_db
 import ../database
 import ../main { admin_token }
@@ -243,6 +243,12 @@ pub fn stay_off_for(time_off: Duration) {
   kill()
   wait(time_off)
   start([])
+}
+
+// Lets that many days go by, and gives the nightly refit time to finish.
+pub fn pass_nights(count: Int) {
+  stay_off_for(day * count)
+  wait(5s)
 }
 
 // ## The database
