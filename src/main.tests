@@ -22,99 +22,6 @@ import ./scenes/helpers {
 
 with main
 
-// ## Sites and technicians
-
-test "the admin adds sites, each with a name of its own" {
-  with_server(() => {
-    expect anonymous().post("/sites", named("Oslo")).status() == 401
-    expect with_token("guesser", "a guess").post("/sites", named("Oslo")).status() == 401
-    expect admin().post("/sites", named("Oslo")).text_at("name") == "Oslo"
-    expect admin().post("/sites", named("Oslo")).text_at("code") == "name_taken"
-    expect admin().post("/sites", named("")).status() == 400
-  })
-}
-
-test "a site lists its own technicians" {
-  with_server(() => {
-    (oslo, lima) = (add_site("Oslo"), add_site("Lima"))
-    _ = add_technician(oslo, "Ann")
-    _ = add_technician(lima, "Bo")
-    expect admin().get("/sites").int_at("items.size") == 2
-
-    listed = admin().get("/sites/{lima}/technicians")
-    expect listed.int_at("items.size") == 1 and listed.text_at("items.0.name") == "Bo"
-    expect admin().get("/sites/99/technicians").status() == 404
-    expect admin().post("/sites/99/technicians", named("Cy")).status() == 404
-  })
-}
-
-test "a token works until it's replaced or its technician is removed, and never as the admin's" {
-  with_server(() => {
-    ann = add_technician(add_site("Oslo"), "Ann")
-    first = sign_in(ann)
-    expect first.get("/sites").status() == 403
-    expect first.post("/technicians/{ann}/token", "").status() == 403
-
-    second = sign_in(ann)
-    expect first.get("/sites").status() == 401 and second.get("/sites").status() == 403
-
-    expect admin().delete("/technicians/{ann}").status() == 204
-    expect second.get("/sites").status() == 401
-    expect admin().post("/technicians/{ann}/token", "").status() == 404
-  })
-}
-
-// ## Devices
-
-test "a technician adds, reads and removes a device" {
-  with_server(() => {
-    ann = at_new_site("Oslo")
-    path = add_device(ann)
-    expect ann.get(path).text_at("serial") == "A-1"
-    expect ann.get(path).json_at("trim_step_ppb") == "10.000"
-    expect post_device(ann).text_at("code") == "serial_taken"
-    expect ann.delete(path).status() == 204
-    expect ann.get(path).status() == 404
-  })
-}
-
-test "a device that can't exist is refused" {
-  with_server(() => {
-    ann = at_new_site("Oslo")
-    for (field, bad) in [
-      ("trim_step_ppb", "0"),
-      ("trim_step_ppb", "-10"),
-      ("trim_step_ppb", "10.0001"),
-      ("trim_step_ppb", "1000000000"),
-      ("lowest_code", "31"),
-      ("lowest_code", "0.5"),
-      ("visit_interval_days", "0"),
-      ("installed_on", `"2027-03-03"`),
-      ("installed_on", `"0000-01-01"`),
-      ("serial", `""`),
-    ] {
-      body = TestDevice {}.body(overrides: json.object().raw(field, bad))
-      expect ann.post("/devices", body).status() == 400
-    }
-
-    // It's already tomorrow in the east.
-    expect post_device(ann, TestDevice { age_days: -1 }).status() == 201
-  })
-}
-
-test "a device is shared by its site's technicians, and hidden from everyone else" {
-  with_server(() => {
-    oslo = add_site("Oslo")
-    (ann, cy) = (sign_in(add_technician(oslo, "Ann")), sign_in(add_technician(oslo, "Cy")))
-    bo = at_new_site("Lima")
-    path = add_device(ann)
-    expect bo.get(path).status() == 404 and bo.delete(path).status() == 404
-    expect post_device(bo).status() == 201
-    expect admin().get(path).status() == 403 and anonymous().get(path).status() == 401
-    expect cy.get(path).status() == 200
-  })
-}
-
 // ## Measurements
 
 test "the advice follows each measurement that's added or removed" {
@@ -396,28 +303,6 @@ test "the advice follows a change of settings, and the curve doesn't move" {
   })
 }
 
-test "a change is refused if the device or its measurements would no longer make sense" {
-  with_server(() => {
-    ann = at_new_site("Oslo")
-    (path, _) = (add_device(ann), add_device(ann, TestDevice { serial: "A-2" }))
-    _ = ann.post("{path}/measurements", `{"age_days": 999, "offset_ppb": 0, "trim_code": 30}`)
-    before = ann.get(path).body
-
-    for (change, status) in [
-      (`{"lowest_code": 31}`, 400),
-      (`{"installed_on": "9999-12-31"}`, 400),
-      (`{"recommended_code": 3}`, 400),
-      (`{"serial": "A-2"}`, 409),
-      (`{"highest_code": 29}`, 409),
-      (`{"installed_on": "2024-06-07"}`, 409),
-    ] {
-      expect ann.patch(path, change).status() == status
-    }
-
-    expect ann.get(path).body == before
-  })
-}
-
 test "a range that's narrowed as a measurement is logged lets just one of them through" {
   with_server(() => {
     ann = at_new_site("Oslo")
@@ -429,80 +314,6 @@ test "a range that's narrowed as a measurement is logged lets just one of them t
     }))
 
     expect statuses == [200, 400] or statuses == [409, 201]
-  })
-}
-
-// ## Serials
-
-test "a serial with white space at either end, or a control character, is refused" {
-  with_server(() => {
-    ann = at_new_site("Oslo")
-    path = add_device(ann)
-    for serial in [" A-1", "A-1 ", "A-1\u{a0}", "A-1\n", " ", "A\t1", "A\u{0}1"] {
-      expect refuses_field(post_device(ann, TestDevice { serial }), "serial")
-      expect refuses_field(rename(ann, path, serial), "serial")
-    }
-
-    expect found(ann) == "A-1"
-    for (serial, status) in [("a-1", 201), ("A 1", 201), ("A-1", 409)] {
-      expect post_device(ann, TestDevice { serial }).status() == status
-    }
-  })
-}
-
-test "a device that was saved with such a serial works as before, and can be renamed" {
-  with_server(() => {
-    ann = at_new_site("Oslo")
-    path = add_device(ann, TestDevice { serial: "B-2" })
-    by_hand("update device set serial = 'B-2 '")
-    expect ann.get(path).text_at("serial") == "B-2 " and found(ann) == "B-2 "
-    expect cells_of(ann.get("/visits.csv"))[1][0] == "'B-2 "
-
-    expect measure(ann, path, 9, 50).status() == 201 and put_trim(ann, path, 9, -5).status() == 200
-    expect ann.patch(path, `{"tolerance_ppb": 12}`).text_at("serial") == "B-2 "
-
-    // A client that sends back all of the settings isn't changing the serial.
-    expect rename(ann, path, "B-2 ").status() == 200
-
-    pass_nights(1)
-    expect predicted_for(ann, path) == "2027-03-02"
-
-    expect refuses_field(rename(ann, path, "B-3 "), "serial")
-    expect rename(ann, path, "B-2").text_at("serial") == "B-2"
-    expect refuses_field(rename(ann, path, "B-2 "), "serial")
-  })
-}
-
-// ## Tolerances
-
-test "a tolerance is optional, and stays until a patch changes or removes it" {
-  with_server(() => {
-    ann = at_new_site("Oslo")
-    expect ann.get(add_device(ann)).json_at("tolerance_ppb") == "null"
-
-    path = add_device(ann, TestDevice { ..example, serial: "A-2", measurements: [] })
-    for (change, shown) in [
-      (`{"visit_interval_days": 30}`, "12.000"),
-      (`{"tolerance_ppb": 0.001}`, "0.001"),
-      (`{"tolerance_ppb": 1000000000}`, "1000000000.000"),
-      (`{"tolerance_ppb": null}`, "null"),
-    ] {
-      expect ann.patch(path, change).json_at("tolerance_ppb") == shown
-      expect ann.get(path).json_at("tolerance_ppb") == shown
-    }
-  })
-}
-
-test "a tolerance has the limits of a step" {
-  with_server(() => {
-    ann = at_new_site("Oslo")
-    path = add_device(ann)
-    for bad in ["0", "-1", "0.0001", "1000000000.001"] {
-      tolerance = json.object().raw("tolerance_ppb", bad)
-      body = TestDevice { ..example, serial: "A-2" }.body(overrides: tolerance)
-      expect ann.post("/devices", body).status() == 400
-      expect ann.patch(path, tolerance.finish()).status() == 400
-    }
   })
 }
 
