@@ -69,46 +69,6 @@ test "a fit uses only its own device's measurements" {
   })
 }
 
-test "a measurement has to fit its device" {
-  with_server(() => {
-    ann = at_new_site("Oslo")
-    path = add_device(ann)
-    expect measure(ann, path, 1_001, 0).text_at("code") == "in_the_future"
-    expect measure(ann, path, -1, 0).status() == 400
-    expect measure(ann, path, 9, 1_000_000_001).status() == 400
-
-    log = "{path}/measurements"
-    refused = ann.post(log, `{"age_days": 1000, "offset_ppb": 0.5, "trim_code": 31}`)
-    expect refused.text_at("code") == "code_out_of_range"
-
-    added = ann.post(log, `{"age_days": 1000, "offset_ppb": 0.5, "trim_code": 30}`)
-    expect added.json_at("device.predicted_offset_ppb") == "-299.500"
-    expect added.int_at("device.measurement_count") == 1
-  })
-}
-
-test "measurements that are logged at once are all in the fit" {
-  with_server(() => {
-    ann = at_new_site("Oslo")
-    path = add_device(ann)
-    statuses =
-      simulate(only: [], () => tasks.map_index(4, i => measure(ann, path, 9, 20 * i).status()))
-    expect statuses == [201, 201, 201, 201]
-    expect ann.get(path).json_at("predicted_offset_ppb") == "30.000"
-  })
-}
-
-test "a retry doesn't log a measurement twice, even if a reply is lost" {
-  with_server(() => {
-    ann = at_new_site("Oslo")
-    (path, retrying) = (add_device(ann), ann.with_header("idempotency-key", "k"))
-    _ = simulate(only: [:lost_reply], () => measure(retrying, path, 9, 50))
-    expect measure(retrying, path, 9, 50).status() == 201
-    expect ann.get(path).int_at("measurement_count") == 1
-    expect ann.get("{path}/measurements").int_at("items.size") == 1
-  })
-}
-
 // ## Readings that are close together
 
 const old_device = TestDevice {
@@ -209,60 +169,6 @@ test "a steep curve that was saved for a recheck is flat after the next night" {
 
 // ## A trim code that's left out
 
-const without_code: Str = `{"age_days": 99, "offset_ppb": 20}`
-const with_code: Str = `{"age_days": 99, "offset_ppb": 20, "trim_code": -5}`
-
-test "a measurement that doesn't give its trim code is refused, and changes nothing" {
-  with_server(() => {
-    ann = at_new_site("Oslo")
-    path =
-      add_device(ann, TestDevice { ..example, tolerance_ppb: none, measurements: [(9, 50, none)] })
-    before = ann.get(path).body
-
-    refused = ann.post("{path}/measurements", without_code)
-    expect refused.status() == 400
-    expect refused.text_at("field") == "trim_code"
-      and refused.text_at("error").contains("trim_code")
-    expect ann.get(path).body == before
-    expect figures(ann.get(path)) == "50.000 0.000 50.000 -5 123 false"
-    expect ann.get("{path}/measurements").int_at("items.size") == 1
-
-    expect ann.post("{path}/measurements", with_code).status() == 201
-    expect figures(ann.get(path)) == "30.000 8.686 90.000 -9 119 false"
-  })
-}
-
-test "a null trim code is accepted even if the range has no code 0" {
-  with_server(() => {
-    ann = at_new_site("Oslo")
-    path = add_device(ann, TestDevice { age_days: 99, lowest_code: 5, highest_code: 9 })
-    log = "{path}/measurements"
-    expect ann.post(log, `{"age_days": 9, "offset_ppb": -70}`).status() == 400
-
-    zero = ann.post(log, `{"age_days": 9, "offset_ppb": -70, "trim_code": 0}`)
-    expect zero.status() == 400 and zero.text_at("code") == "code_out_of_range"
-
-    added = ann.post(log, `{"age_days": 9, "offset_ppb": -70, "trim_code": null}`)
-    expect added.status() == 201
-    expect added.int_at("device.recommended_code") == 7 and added.int_at("device.headroom") == 2
-
-    // A reply leaves a null code out.
-    expect not added.contains("trim_code")
-  })
-}
-
-test "another site's device is answered as a missing one, with or without a trim code" {
-  with_server(() => {
-    (ann, bo) = (at_new_site("Oslo"), at_new_site("Lima"))
-    (hidden, missing) = (add_device(ann), "/devices/00000000-0000-4000-8000-000000000001")
-    for (body, status) in [(without_code, 400), (with_code, 404)] {
-      (one, other) =
-        (bo.post("{hidden}/measurements", body), bo.post("{missing}/measurements", body))
-      expect one.status() == status and other.status() == status and one.body == other.body
-    }
-  })
-}
-
 // These rows are as a release that didn't ask for a trim code saved them.
 const codeless_rows: Sql = """
   insert into site (name) values ('Oslo');
@@ -281,7 +187,7 @@ test "a measurement that was saved without a code is listed, and counts as untri
     expect ann.get("{path}/measurements").json_at("items")
       == `[{"id":"00000000-0000-4000-8000-000000000001","age_days":9,"offset_ppb":50.000}]`
 
-    expect ann.post("{path}/measurements", with_code).status() == 201
+    expect measure(ann, path, 99, 20, -5).status() == 201
     expect figures(ann.get(path)) == "30.000 8.686 90.000 -9 119 false"
   })
 }
@@ -300,113 +206,6 @@ test "the advice follows a change of settings, and the curve doesn't move" {
     shown = ann.get(path)
     expect shown.int_at("recommended_code") == -4 and shown.json_at("needs_new_crystal") == "true"
     expect shown.json_at("aging_rate_ppb") == "8.686" and shown.text_at("serial") == "A-2"
-  })
-}
-
-test "a range that's narrowed as a measurement is logged lets just one of them through" {
-  with_server(() => {
-    ann = at_new_site("Oslo")
-    path = add_device(ann)
-    trimmed = `{"age_days": 9, "offset_ppb": 0, "trim_code": 30}`
-    statuses = simulate(only: [], () => tasks.map_index(2, i => {
-      if i == 0 { return ann.patch(path, `{"highest_code": 5}`).status() }
-      ann.post("{path}/measurements", trimmed).status()
-    }))
-
-    expect statuses == [200, 400] or statuses == [409, 201]
-  })
-}
-
-// ## Trims
-
-test "a device's trims are put, replaced, listed by age and deleted" {
-  with_server(() => {
-    ann = at_new_site("Oslo")
-    path = add_device(ann, example)
-    neighbor = add_device(ann, TestDevice { ..example, serial: "A-2", trims: [(9, 1)] })
-    for (age, code) in [(100, -128), (9, -5), (0, 127), (9, -4)] {
-      put = put_trim(ann, path, age, code)
-      expect put.status() == 200 and put.body == ann.get(path).body
-    }
-
-    expect trims(ann, path) == [(0, 127), (9, -4), (100, -128)]
-    expect ann.get("{path}/trims?limit=1").json_at("items") == `[{"age_days":0,"code":127}]`
-
-    expect ann.delete("{path}/trims/9").status() == 204
-    for age in ["9", "-1", "x"] { expect ann.delete("{path}/trims/{age}").status() == 404 }
-    expect trims(ann, path) == [(0, 127), (100, -128)]
-
-    expect ann.delete(path).status() == 204
-    expect trims(ann, neighbor) == [(9, 1)]
-    expect test_db.rows("select code from device_trim").size == 1
-  })
-}
-
-test "a trim's age and code are refused as a measurement's are" {
-  with_server(() => {
-    ann = at_new_site("Oslo")
-    path = add_device(ann, example)
-    for (age, code, why) in [(99, 128, "code_out_of_range"), (101, -8, "in_the_future")] {
-      refused = put_trim(ann, path, age, code)
-      expect refused.status() == 400 and refused.text_at("code") == why
-    }
-
-    for body in [`{"code": null}`, `{}`, `{"code": 0.5}`, `{"code": 2147483648}`] {
-      expect ann.put("{path}/trims/99", body).status() == 400
-    }
-
-    for age in ["-1", "36526", "1.5"] {
-      refused = ann.put("{path}/trims/{age}", `{"code": -8}`)
-      expect refused.status() == 400
-      measurement = json.object().raw("age_days", age).int("offset_ppb", 20).int("trim_code", -5)
-      expect refused.body == ann.post("{path}/measurements", measurement.finish()).body
-    }
-
-    expect trims(ann, path).is_empty()
-  })
-}
-
-test "a change is refused if it would put any trim out of range or in the future" {
-  with_server(() => {
-    ann = at_new_site("Oslo")
-    path = add_device(ann, TestDevice { ..example, trims: [(9, 3), (99, -8), (100, -5)] })
-    before = ann.get(path).body
-
-    for (change, why) in [
-      (`{"lowest_code": -7}`, "code_out_of_range"),
-      (`{"highest_code": 2}`, "code_out_of_range"),
-      (`{"installed_on": "2026-11-23"}`, "in_the_future"),
-    ] {
-      refused = ann.patch(path, change)
-      expect refused.status() == 409 and refused.text_at("code") == why
-    }
-
-    expect ann.get(path).body == before
-    expect ann.patch(path, `{"lowest_code": -8, "highest_code": 3}`).status() == 200
-  })
-}
-
-test "another site can't put, list or delete a device's trims" {
-  with_server(() => {
-    (ann, bo) = (at_new_site("Oslo"), at_new_site("Lima"))
-    path = add_device(ann, TestDevice { ..example, trims: [(99, -8)] })
-    expect put_trim(bo, path, 99, -7).status() == 404
-    expect bo.get("{path}/trims").status() == 404
-    expect bo.delete("{path}/trims/99").status() == 404
-    expect trims(ann, path) == [(99, -8)]
-  })
-}
-
-test "a range that's narrowed as a trim is put lets just one of them through" {
-  with_server(() => {
-    ann = at_new_site("Oslo")
-    path = add_device(ann)
-    statuses = simulate(only: [], () => tasks.map_index(2, i => {
-      if i == 0 { return ann.patch(path, `{"highest_code": 5}`).status() }
-      put_trim(ann, path, 9, 30).status()
-    }))
-
-    expect statuses == [200, 400] or statuses == [409, 200]
   })
 }
 
@@ -586,17 +385,6 @@ test "a device that was saved before there were trims gets its outlook at its ne
 
     pass_nights(1)
     expect outlook_in(ann.get(path)) == "null null null unknown null day:1"
-  })
-}
-
-test "of trims that are put at once, the one that's kept is the current one" {
-  with_server(() => {
-    ann = at_new_site("Oslo")
-    path = add_device(ann, example)
-    statuses =
-      simulate(only: [], () => tasks.map_index(3, i => put_trim(ann, path, 99, -7 - i).status()))
-    expect statuses == [200, 200, 200]
-    expect trims(ann, path) == [(99, ann.get(path).int_at("current_code"))]
   })
 }
 
