@@ -1,5 +1,6 @@
 // Runs the real server beside a database, on a simulated network and clock, for src/scenes.
 import keys { FakeKeys }
+import sql
 import server/scenarios
 import server/test_db
 

@@ -1,20 +1,12 @@
-// These tests run the real server beside an empty database, on a simulated network and clock.
-import sim
-import sql
-import tasks
+// Tries every route as every kind of caller, to see that sites are kept apart and rules are kept.
 import server/access_test { Customer }
-import server/db { Schema }
 import server/request_search
-import server/scenarios {
-  Reply, TestClient, anonymous, as_user, becomes_true, day, kill, start, wait,
-}
-import server/test_db
+import server/scenarios { TestClient }
 import server/two_worlds
-import ./scenes/helpers {
-  TestDevice, add_device, example, post_device, rename, add_site, add_technician, admin,
-  at_new_site, by_hand, cells_of, figures, filtered, found, is_refused_by, measure, named,
-  outlook_in, pass_nights, predicted_for, put_trim, refuses_field, sign_in, stay_off_for, trims,
-  with_fleet, with_saved_rows, with_server, with_token, with_trimmed_fleet,
+import ../main
+import ./helpers {
+  TestDevice, add_device, add_site, add_technician, admin, at_new_site, measure, pass_nights,
+  post_device, put_trim, rename, sign_in, with_server,
 }
 
 with main
