@@ -1,31 +1,17 @@
 import ./aging { Age }
 import ./device { Interval, Offset }
+import ./samples { clock, day, measured }
 
-const installed_on = Date { year: 2020, month: 1, day: 1 }
-
-const clock = Settings {
-  serial: "A-1",
-  installed_on,
-  visit_interval_days: 900,
-  trim_step_ppb: 10,
-  lowest_code: -20,
-  highest_code: 30,
-}
-
-fn day(age: Int) -> Date { installed_on.plus_days(age) else panic("that's a date") }
-
-fn measured(age_days: Age, offset_ppb: Offset, trim_code: Code? = none) -> Measurement {
-  Measurement { age_days, offset_ppb, trim_code }
-}
+const narrow = Settings { ..clock, lowest_code: -20, highest_code: 30, tolerance_ppb: none }
 
 test "a device that hasn't been measured has a next visit, and no advice" {
-  expect of(clock, [], day(5))
+  expect of(narrow, [], day(5))
     == Forecast { measurement_count: 0, next_visit_on: day(900), predicted_for: day(900) }
 }
 
 // 20 ppb for each tenfold of age is 20 / ln(10) for each unit of its logarithm.
 test "the code cancels the offset at the next visit, whatever order measurements came in" {
-  expect of(clock, [measured(99, 70), measured(9, 50)], day(100)) == Forecast {
+  expect of(narrow, [measured(99, 70), measured(9, 50)], day(100)) == Forecast {
     measurement_count: 2,
     last_visit_on: day(99),
     next_visit_on: day(999),
@@ -41,23 +27,23 @@ test "the code cancels the offset at the next visit, whatever order measurements
 }
 
 test "a slow crystal gets a positive code, and its drift has no sign" {
-  slow = of(clock, [measured(9, -35)], day(9))
+  slow = of(narrow, [measured(9, -35)], day(9))
   expect slow.recommended_code == 3 and slow.predicted_drift_ppb == 35
 }
 
 test "an overdue device is predicted for today" {
-  overdue = of(clock, [measured(9, 50), measured(99, 70)], day(9_999))
+  overdue = of(narrow, [measured(9, 50), measured(99, 70)], day(9_999))
   expect overdue.next_visit_on == day(999) and overdue.predicted_for == day(9_999)
   expect overdue.predicted_offset_ppb == 110
 }
 
 test "a trim that was set doesn't count as aging" {
-  expect of(clock, [measured(9, 50), measured(99, 20, trim_code: -5)], day(100))
-    == of(clock, [measured(9, 50), measured(99, 70)], day(100))
+  expect of(narrow, [measured(9, 50), measured(99, 20, trim_code: -5)], day(100))
+    == of(narrow, [measured(9, 50), measured(99, 70)], day(100))
 }
 
 test "a crystal that will drift out of range is marked before it does" {
-  worn = of(clock, [measured(9, 150), measured(99, 190)], day(100))
+  worn = of(narrow, [measured(9, 150), measured(99, 190)], day(100))
   expect worn.needs_new_crystal and worn.recommended_code == -20 and worn.headroom == 0
 }
 
@@ -68,7 +54,7 @@ test "no two readings magnify their noise sevenfold by twice the device's age" (
   noise: i16,
 ) {
   readings = [measured(max(age - days_before, 0), 0), measured(age, Ppb(noise))]
-  forecast = of(Settings { ..clock, visit_interval_days: age }, readings, day(age))
+  forecast = of(Settings { ..narrow, visit_interval_days: age }, readings, day(age))
   expect forecast.predicted_offset_ppb is some(offset)
     and (offset - Ppb(noise)).abs() <= Ppb(noise).abs() * 7
 }
@@ -79,14 +65,14 @@ test "the steepest curve that two readings can give fits" {
 
 test "any measurements give advice" (readings: List<(Age, Offset)>, interval: Interval, age: Age) {
   measurements = readings.map(((at, offset)) => measured(at, offset))
-  forecast = of(Settings { ..clock, visit_interval_days: interval }, measurements, day(age))
+  forecast = of(Settings { ..narrow, visit_interval_days: interval }, measurements, day(age))
   expect (forecast.recommended_code is none) == readings.is_empty()
 }
 
 // ## The bound that `rounded` relies on
 
 const widest = Settings {
-  ..clock,
+  ..narrow,
   installed_on: Date { year: 1, month: 1, day: 1 },
   trim_step_ppb: trim.whole,
   lowest_code: -1,

@@ -1,23 +1,6 @@
 import ./aging { Age }
 import ./device { Offset }
-
-const installed_on = Date { year: 2020, month: 1, day: 1 }
-
-const clock = Settings {
-  serial: "A-1",
-  installed_on,
-  visit_interval_days: 900,
-  trim_step_ppb: 10,
-  lowest_code: -128,
-  highest_code: 127,
-  tolerance_ppb: 12,
-}
-
-fn day(age: Int) -> Date { installed_on.plus_days(age) else panic("that's a date") }
-
-fn measured(age_days: Age, offset_ppb: Offset, trim_code: Code? = none) -> Measurement {
-  Measurement { age_days, offset_ppb, trim_code }
-}
+import ./samples { clock, day, measured }
 
 fn set(age_days: Age, code: Code) -> RecordedTrim { RecordedTrim { age_days, code } }
 
