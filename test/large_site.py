@@ -3,19 +3,11 @@
 import csv, http.client, io, json, math, os, subprocess, time, urllib.parse
 from concurrent.futures import ThreadPoolExecutor
 
-from service import call, load_measurements, new_technician, running_server, send, sql, timed, wait_until
+from service import add_device, call, load_measurements, new_technician, running_server, send, sql, timed, wait_until
 
 DEVICES = 100_000
 MAX_MEASUREMENTS = 10_000
 FAILING_REFITS = 3_000
-
-
-def add_device(token, serial):
-    settings = {
-        "serial": serial, "installed_on": "1990-01-01", "visit_interval_days": 20_000,
-        "trim_step_ppb": 10, "lowest_code": -128, "highest_code": 127,
-    }
-    return call(token, "/devices", settings)["id"]
 
 
 def untrimmed(age, offset):
@@ -141,7 +133,7 @@ def database_refuses_a_code_out_of_range():
 def most_measurements_are_deleted(token):
     device = sql("select id from device where serial = 'watched'")
     with timed(f"deleting a device with {MAX_MEASUREMENTS} measurements"):
-        assert send(token, f"/devices/{device}", method="DELETE")[0] == 204
+        call(token, f"/devices/{device}", method="DELETE")
     assert sql(f"select count(*) from measurement where device_id = '{device}'") == "0"
 
 

@@ -3,6 +3,7 @@ import json, os, subprocess, time, urllib.error, urllib.request
 from contextlib import contextmanager
 
 ADMIN = "the-admin-token-for-tests"
+SUCCESS = {"GET": 200, "POST": 201, "PUT": 200, "PATCH": 200, "DELETE": 204}
 
 
 def send(token, path, body=None, method=None):
@@ -19,10 +20,20 @@ def send(token, path, body=None, method=None):
         return refusal.code, refusal.read().decode()
 
 
-def call(token, path, body=None):
-    status, text = send(token, path, body)
-    assert status == (200 if body is None else 201), (path, status, text)
-    return json.loads(text)
+def call(token, path, body=None, method=None):
+    """Sends a request that has to succeed, and returns its JSON. By default it's a GET, or with a body a POST."""
+    method = method or ("GET" if body is None else "POST")
+    status, text = send(token, path, body, method)
+    assert status == SUCCESS[method], (method, path, status, text)
+    return None if method == "DELETE" else json.loads(text)
+
+
+def add_device(token, serial, installed_on="1990-01-01", visit_interval_days=20_000):
+    """Returns its id."""
+    return call(token, "/devices", {
+        "serial": serial, "installed_on": installed_on, "visit_interval_days": visit_interval_days,
+        "trim_step_ppb": 10, "lowest_code": -128, "highest_code": 127,
+    })["id"]
 
 
 def sql(statement):

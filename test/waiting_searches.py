@@ -4,7 +4,7 @@ import json, os, subprocess, time
 from concurrent.futures import FIRST_COMPLETED, ThreadPoolExecutor, wait
 from contextlib import contextmanager
 
-from service import ADMIN, new_technician, running_server, send, sql
+from service import ADMIN, call, new_technician, running_server, send, sql
 
 
 @contextmanager
@@ -30,7 +30,7 @@ def waiting_searches_are_refused():
             # These two are admitted, and their technician is removed as they wait.
             waiting = [pool.submit(send, token, route) for route in ["/devices", "/visits.csv"]]
             time.sleep(2)
-            assert send(ADMIN, f"/technicians/{technician}", method="DELETE")[0] == 204
+            call(ADMIN, f"/technicians/{technician}", method="DELETE")
 
         assert [search.result()[0] for search in running] == [200, 200]
         assert [search.result()[0] for search in waiting] == [403, 403]
