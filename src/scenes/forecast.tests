@@ -2,7 +2,7 @@
 import json
 import server/test_db
 import ../main
-import ./helpers { TestDevice, add_device, at_new_site, figures, measure, with_server }
+import ./helpers { TestDevice, add_device, at_new_site, example, figures, measure, with_server }
 
 with main
 
@@ -91,6 +91,23 @@ test "advice is saved at ties, at the ends of a range, and for the widest codes"
       fields = ["recommended_code", "headroom", "needs_new_crystal"]
       expect fields.map(field => shown.json_at(field)).join(" ") == advice
     }
+  })
+}
+
+test "the code is chosen for the rounded prediction" {
+  (offsets, predicted, code) =
+    each((["5", "5", "5.001"][..], "5.000", 0), (["5", "5.001", "5.001"][..], "5.001", -1))
+  with_server(() => {
+    ann = at_new_site("Oslo")
+    path = add_device(ann, TestDevice { ..example, measurements: [] })
+    for offset in offsets {
+      body = json.object().int("age_days", 99).raw("offset_ppb", offset).int("trim_code", none)
+      expect ann.post("{path}/measurements", body.finish()).status() == 201
+    }
+
+    shown = ann.get(path)
+    expect shown.json_at("predicted_offset_ppb") == predicted
+    expect shown.int_at("recommended_code") == code
   })
 }
 

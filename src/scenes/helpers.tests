@@ -232,6 +232,9 @@ pub fn filtered(technician: TestClient, route: Str, filter: Str) -> Reply {
 
 pub fn cells_of(sheet: Reply) -> List<List<Text>> { csv.rows(sheet.body, ',') }
 
+// Returns a refusal's status and message.
+pub fn said(refusal: Reply) -> Text { "{refusal.status()} {refusal.text_at("error")}" }
+
 pub fn refuses_field(reply: Reply, name: Str) -> Bool {
   reply.status() == 400 and reply.text_at("field") == name and reply.text_at("error").contains(name)
 }

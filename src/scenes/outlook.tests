@@ -49,6 +49,16 @@ test "the outlook follows the tolerance, and the advice doesn't" {
   })
 }
 
+test "a changed step applies to the codes that were logged and put before" {
+  with_server(() => {
+    ann = at_new_site("Oslo")
+    path = add_device(ann, TestDevice { ..example, trims: [(99, -8)] })
+    patched = ann.patch(path, `{"trim_step_ppb": 20}`)
+    expect figures(patched) == "-20.000 30.401 190.000 -9 119 false"
+    expect outlook_in(patched) == "-8 -40.000 day:0 out -6 null"
+  })
+}
+
 // ## The current code
 
 test "the current code is the latest trim's, unless a later measurement has another" {
@@ -71,6 +81,16 @@ test "the current code is the latest trim's, unless a later measurement has anot
     expect ann.delete("{path}/trims/99").status() == 204
     expect outlook_in(ann.get(path)) == stale
     expect ann.delete("{path}/trims/99").status() == 404
+  })
+}
+
+test "a trim that's dated tomorrow hides today's, until it's deleted" {
+  with_server(() => {
+    ann = at_new_site("Oslo")
+    path = add_device(ann, TestDevice { ..example, tolerance_ppb: 50, trims: [(100, -8), (99, 3)] })
+    expect outlook_in(ann.get(path)) == "-8 -10.000 null good -8 null"
+    expect ann.delete("{path}/trims/100").status() == 204
+    expect outlook_in(ann.get(path)) == "3 100.000 day:0 out -9 null"
   })
 }
 
@@ -170,6 +190,28 @@ test "the mean of the latest readings decides, and deleting one undoes it" {
   })
 }
 
+test "the mean of the latest readings isn't rounded" {
+  with_server(() => {
+    ann = at_new_site("Oslo")
+    path = add_device(ann, TestDevice { ..example, measurements: [(99, 12, none), (99, 12, none)] })
+    expect put_trim(ann, path, 99, 0).text_at("trim_state") == "unknown"
+
+    _ = ann.post("{path}/measurements", `{"age_days": 99, "offset_ppb": 12.001, "trim_code": null}`)
+    expect outlook_in(ann.get(path)) == "0 12.000 day:0 out -1 null"
+  })
+}
+
+test "a reading stops counting once there's a later one, even with another code" {
+  with_server(() => {
+    ann = at_new_site("Oslo")
+    measurements: List<(Int, Int, Int?)> = [(9, 70, none), (50, 70, none), (90, 13, -7)]
+    path = add_device(ann, TestDevice { ..example, measurements, trims: [(99, -7)] })
+    expect outlook_in(ann.get(path)).starts_with("-7 9.048 day:0 out ")
+    expect measure(ann, path, 99, 70).status() == 201
+    expect outlook_in(ann.get(path)).starts_with("-7 5.221 day:1301 good ")
+  })
+}
+
 test "an untrimmed reading counts against code 0, even if the curve is flat" {
   (earlier, expected) =
     each(([9, 50][..], "0 -41.062 day:0 out 9 null"), ([98][..], "0 -30.000 day:0 out 3 null"))
@@ -236,6 +278,19 @@ test "a device that's out, due or unknown doesn't keep its code" {
 
     flat = add_device(ann, TestDevice { ..tolerant, serial: "A-2", measurements: [(99, 70, none)] })
     expect outlook_in(put_trim(ann, flat, 99, -5)) == "-5 20.000 null unknown -7 null"
+  })
+}
+
+test "a device that's out by a reading alone can have its current code as its lasting code" {
+  with_server(() => {
+    ann = at_new_site("Oslo")
+    path = add_device(ann, TestDevice {
+      ..example,
+      measurements: [(9, 76, none), (50, 70, none), (90, 70, none), (99, 70, none), (99, 13, -7)],
+      trims: [(99, -7)],
+    })
+
+    expect outlook_in(ann.get(path)) == "-7 3.460 day:0 out -7 null"
   })
 }
 

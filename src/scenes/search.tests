@@ -1,14 +1,19 @@
 // Filters, sort orders and pages, and the searches that are refused.
 import json
 import time
+import server/scenarios { TestClient }
 import ../main
 import ../outlook
 import ./helpers {
   TestDevice, add_device, at_new_site, cells_of, example, filtered, found, measure, put_trim,
-  refuses_field, with_fleet, with_server, with_trimmed_fleet,
+  refuses_field, said, with_fleet, with_server, with_trimmed_fleet,
 }
 
 with main
+
+fn found_in_sheet(technician: TestClient, filter: Str) -> Text {
+  cells_of(filtered(technician, "/visits.csv", filter))[1..].map(cells => cells[0]).join(" ")
+}
 
 test "devices sort by drift, last visit or headroom, and the unmeasured come last" {
   with_server(() => {
@@ -46,6 +51,27 @@ test "a round is planned by state and by the day that each trim runs out" {
 
     by_date = `retrim_on <= 2027-06-30 or next_visit_on <= 2027-06-30 or trim_state = "unknown"`
     expect found(ann, by_date, sort: "retrim_on,next_visit_on") == "C D"
+  })
+}
+
+test "a device that lacks either of two fields is found by != and not by =" {
+  with_server(() => {
+    ann = at_new_site("Oslo")
+    for device in [
+      TestDevice { ..example, serial: "A", trims: [(99, -8)] },
+      TestDevice { ..example, serial: "B", trims: [(99, -7)] },
+      TestDevice { ..example, serial: "C" },
+      TestDevice { ..example, serial: "D", tolerance_ppb: none },
+    ] {
+      _ = add_device(ann, device)
+    }
+
+    for (filter, expected) in [
+      ("lasting_code != current_code", "B C D"),
+      ("lasting_code = current_code", "A"),
+    ] {
+      expect found(ann, filter) == expected and found_in_sheet(ann, filter) == expected
+    }
   })
 }
 
@@ -144,7 +170,7 @@ test "a misspelt state is refused, with a list of the states" {
     ] {
       for route in search_routes {
         refused = filtered(ann, route, filter)
-        expect refused.status() == 400
+        expect said(refused) == "400 trim_state can only be unknown, out, due or good."
         expect outlook.TrimState.all.all(state => refused.text_at("error").contains(state.name))
       }
     }
@@ -163,9 +189,7 @@ test "a state can be compared with any text in other ways, and so can another fi
       (`trim_state = serial or trim_state = null`, ""),
       (`serial = "Due"`, "Due"),
     ] {
-      expect found(ann, filter) == expected
-      rows = cells_of(filtered(ann, "/visits.csv", filter))
-      expect rows[1..].map(cells => cells[0]).join(" ") == expected
+      expect found(ann, filter) == expected and found_in_sheet(ann, filter) == expected
     }
   })
 }
@@ -233,6 +257,8 @@ test "a parameter that the list or the sheet doesn't take is refused by name" {
       ("/visits.csv?srt=headroom", "srt"),
       ("/visits.csv?limit=1", "limit"),
       ("/visits.csv?filter=true&after=", "after"),
+      ("/devices?b=1&a=2", "b"),
+      ("/visits.csv?b=1&a=2", "b"),
     ] {
       expect refuses_field(ann.get(target), name)
     }
@@ -240,6 +266,16 @@ test "a parameter that the list or the sheet doesn't take is refused by name" {
     expect ann.get("/devices?filter=&sort=&limit=3&after=").int_at("items.size") == 3
     expect ann.get("/devices?&%66ilter=needs_new_crystal&").int_at("total") == 1
     expect ann.get("/visits.csv?").status() == 200
+  })
+}
+
+test "a device's own routes ignore a parameter that they don't take" {
+  with_server(() => {
+    ann = at_new_site("Oslo")
+    path = add_device(ann, example)
+    for route in ["", "/measurements", "/trims"] {
+      expect ann.get("{path}{route}?x=1").status() == 200
+    }
   })
 }
 

@@ -3,7 +3,9 @@ import json
 import tasks
 import server/test_db
 import ../main
-import ./helpers { TestDevice, add_device, at_new_site, example, put_trim, trims, with_server }
+import ./helpers {
+  TestDevice, add_device, at_new_site, example, measure, put_trim, said, trims, with_server,
+}
 
 with main
 
@@ -71,6 +73,26 @@ test "a change is refused if it would put any trim out of range or in the future
 
     expect ann.get(path).body == before
     expect ann.patch(path, `{"lowest_code": -8, "highest_code": 3}`).status() == 200
+  })
+}
+
+test "a refusal says whether a measurement or a trim doesn't fit, and why" {
+  with_server(() => {
+    ann = at_new_site("Oslo")
+    path = add_device(ann, TestDevice { ..example, trims: [(99, -8)] })
+    expect said(measure(ann, path, 101, 0, 128))
+      == "400 A measurement's age is more than the device has reached."
+    expect said(measure(ann, path, 99, 0, 128))
+      == "400 A measurement's trim_code is outside the device's range."
+    expect said(put_trim(ann, path, 101, 128))
+      == "400 A trim's age is more than the device has reached."
+    expect said(put_trim(ann, path, 99, 128)) == "400 A trim's code is outside the device's range."
+    expect said(ann.patch(path, `{"lowest_code": -7}`))
+      == "409 A trim's code is outside the device's range."
+
+    // This leaves out both codes.
+    expect said(ann.patch(path, `{"lowest_code": -4}`))
+      == "409 A measurement's trim_code is outside the device's range."
   })
 }
 
