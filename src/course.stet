@@ -2,7 +2,7 @@
 // by the device's age on it.
 import ./aging { Curve }
 import ./forecast
-import ./trim { Code, Ppb, Tolerance, Trim }
+import ./trim { Code, Ppb, Tolerance, CodeRange }
 
 // Anything after the last day counts as never.
 pub data Course { curve: Curve, first: Int, last: Int } where 0 <= first <= last
@@ -16,7 +16,7 @@ pub fn Course.offset_at(self, age: Int) -> Ppb {
 }
 
 // The first day on which this code isn't within tolerance.
-pub fn Course.retrim_at(self, range: Trim, tolerance: Tolerance, code: Code) -> Int? {
+pub fn Course.retrim_at(self, range: CodeRange, tolerance: Tolerance, code: Code) -> Int? {
   require range.has(code)
 
   claim is_retrim_day(self, range, tolerance, code, result)
@@ -27,14 +27,14 @@ pub fn Course.retrim_at(self, range: Trim, tolerance: Tolerance, code: Code) -> 
 }
 
 // The first day on which cancelling the offset takes more than the range has.
-pub fn Course.runs_out_at(self, range: Trim) -> Int? {
+pub fn Course.runs_out_at(self, range: CodeRange) -> Int? {
   claim is_run_out_day(self, range, result)
 
   @first_outside(-range.correction(range.highest), -range.correction(range.lowest))
 }
 
 // The code that stays within tolerance longest, and of several, the nearest to the preferred one.
-pub fn Course.lasting_code(self, range: Trim, tolerance: Tolerance, preferred: Code) -> Code? {
+pub fn Course.lasting_code(self, range: CodeRange, tolerance: Tolerance, preferred: Code) -> Code? {
   claim is_lasting_code(self, range, tolerance, preferred, result)
   claim never panics except [forecast.rounded]
 
@@ -119,7 +119,7 @@ spec fn Course.day_before(self, end: Int?) -> Int {
 
 pub spec fn is_retrim_day(
   course: Course,
-  range: Trim,
+  range: CodeRange,
   tolerance: Tolerance,
   code: Int,
   end: Int?,
@@ -133,7 +133,7 @@ pub spec fn is_retrim_day(
     }
 }
 
-pub spec fn is_run_out_day(course: Course, range: Trim, end: Int?) -> Bool {
+pub spec fn is_run_out_day(course: Course, range: CodeRange, end: Int?) -> Bool {
   (if end is some(age) {
     course.first <= age <= course.last and trim.is_beyond_range(range, -course.units_at(age))
   })
@@ -146,7 +146,7 @@ pub spec fn is_run_out_day(course: Course, range: Trim, end: Int?) -> Bool {
 
 pub spec fn is_lasting_code(
   course: Course,
-  range: Trim,
+  range: CodeRange,
   tolerance: Tolerance,
   preferred: Int,
   chosen: Code?,
@@ -167,16 +167,33 @@ pub spec fn is_lasting_code(
     }
 }
 
-pub spec fn is_outlasted(course: Course, range: Trim, tolerance: Tolerance, code: Int) -> Bool {
+pub spec fn is_outlasted(
+  course: Course,
+  range: CodeRange,
+  tolerance: Tolerance,
+  code: Int,
+) -> Bool {
   any other in range.lowest..=range.highest { outlasts(course, range, tolerance, other, code) }
 }
 
 // The code is within tolerance on every day from the first to this one.
-spec fn lasts(course: Course, range: Trim, tolerance: Tolerance, code: Int, until: Int) -> Bool {
+spec fn lasts(
+  course: Course,
+  range: CodeRange,
+  tolerance: Tolerance,
+  code: Int,
+  until: Int,
+) -> Bool {
   every age in course.first..=until { trim.is_within(range, tolerance, course.units_at(age), code) }
 }
 
-spec fn outlasts(course: Course, range: Trim, tolerance: Tolerance, code: Int, other: Int) -> Bool {
+spec fn outlasts(
+  course: Course,
+  range: CodeRange,
+  tolerance: Tolerance,
+  code: Int,
+  other: Int,
+) -> Bool {
   any age in course.first..=course.last {
     lasts(course, range, tolerance, code, age) and not lasts(course, range, tolerance, other, age)
   }

@@ -1,4 +1,4 @@
-const byte_trim = Trim { step: 10, lowest: -128, highest: 127 }
+const byte_range = CodeRange { step: 10, lowest: -128, highest: 127 }
 
 // The offset is 70 on the first day, and grows by 20 for each tenfold of age.
 fn rising() -> Course {
@@ -6,23 +6,23 @@ fn rising() -> Course {
 }
 
 test "a code lasts until its error is more than the tolerance" {
-  expect rising().retrim_at(byte_trim, 12, -9) == 99
-  expect rising().retrim_at(byte_trim, 12, -7) == 398
-  expect rising().retrim_at(byte_trim, 10, -8) == 1_000
-  expect rising().retrim_at(byte_trim, 50, -8) is none
+  expect rising().retrim_at(byte_range, 12, -9) == 99
+  expect rising().retrim_at(byte_range, 12, -7) == 398
+  expect rising().retrim_at(byte_range, 10, -8) == 1_000
+  expect rising().retrim_at(byte_range, 50, -8) is none
 }
 
 test "the last day is looked at, and the one after it isn't" {
-  expect Course { ..rising(), last: 398 }.retrim_at(byte_trim, 12, -7) == 398
-  expect Course { ..rising(), last: 397 }.retrim_at(byte_trim, 12, -7) is none
+  expect Course { ..rising(), last: 398 }.retrim_at(byte_range, 12, -7) == 398
+  expect Course { ..rising(), last: 397 }.retrim_at(byte_range, 12, -7) is none
 }
 
 test "a crystal that's out of range on the first day has run out, even if it's coming back" {
-  expect rising().runs_out_at(Trim { step: 10, lowest: -128, highest: -8 }) == 99
+  expect rising().runs_out_at(CodeRange { step: 10, lowest: -128, highest: -8 }) == 99
 }
 
 test "a lasting code is found among all 2^32" {
-  widest = Trim { step: 0.001, lowest: -2_147_483_648, highest: 2_147_483_647 }
+  widest = CodeRange { step: 0.001, lowest: -2_147_483_648, highest: 2_147_483_647 }
   expect rising().lasting_code(widest, 12, -90_000) == -82_000
   expect rising().lasting_code(widest, trim.whole, -90_000) == -90_000
 }
@@ -53,7 +53,7 @@ test "the searches agree with a walk" (
   (step, tolerance) = sizes
   ordered = [codes.0, codes.1, codes.2].sorted()
   (lowest, preferred, highest) = (ordered[0], ordered[1], ordered[2])
-  range = Trim { step: Ppb.units(step), lowest, highest }
+  range = CodeRange { step: Ppb.units(step), lowest, highest }
   never_at = course.last + 1
 
   expect (course.runs_out_at(range) else never_at)

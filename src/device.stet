@@ -5,7 +5,7 @@ import sql { Row }
 import time { Date }
 import unicode
 import ./aging { Age }
-import ./trim { Code, Ppb, Step, Tolerance, Trim }
+import ./trim { Code, Ppb, Step, Tolerance, CodeRange }
 
 pub type Serial = Text where 1 <= it.char_count() <= 100
 pub type Interval = Age where it >= 1
@@ -28,11 +28,11 @@ pub data Settings is Row {
 
 pub Settings is Json { writes_null = true }
 
-pub fn Settings.trim(self) -> Trim {
+pub fn Settings.range(self) -> CodeRange {
   claim result.step == @trim_step_ppb
   claim result.lowest == @lowest_code and result.highest == @highest_code
 
-  Trim { step: @trim_step_ppb, lowest: @lowest_code, highest: @highest_code }
+  CodeRange { step: @trim_step_ppb, lowest: @lowest_code, highest: @highest_code }
 }
 
 // `today` is in UTC, and a site to the east may be a day ahead of it.
@@ -82,17 +82,17 @@ pub fn Settings.refusal(self, age: Age, trim_code: Code?, today: Date) -> Misfit
       and if trim_code is some(code) { @lowest_code <= code <= @highest_code })
 
   if not @has_reached(age, today) { return :too_old }
-  if trim_code is some(code) and not @trim().has(code) { return :bad_code }
+  if trim_code is some(code) and not @range().has(code) { return :bad_code }
   none
 }
 
-pub fn Measurement.has_code_in(self, range: Trim) -> Bool {
+pub fn Measurement.has_code_in(self, range: CodeRange) -> Bool {
   code = @trim_code else return true
   range.has(code)
 }
 
 // The crystal's own offset. A fit to trimmed offsets would take each adjustment for aging.
-pub fn Measurement.untrimmed_offset(self, range: Trim) -> Ppb {
+pub fn Measurement.untrimmed_offset(self, range: CodeRange) -> Ppb {
   require @has_code_in(range)
 
   // What was measured is the crystal's own offset plus the correction that was set.
@@ -105,7 +105,7 @@ pub fn Measurement.untrimmed_offset(self, range: Trim) -> Ppb {
 // A technician sets the recommended code on a crystal that holds still, and measures it again. What
 // they see is within half a step of zero, and logging it shows the same crystal, so the advice
 // can't run away from one visit to the next.
-pub proof fn following_advice_is_stable(range: Trim, own_offset: Offset, again: Measurement) {
+pub proof fn following_advice_is_stable(range: CodeRange, own_offset: Offset, again: Measurement) {
   spec advice = range.recommend(-own_offset)
 
   require again.trim_code == some(advice.code)

@@ -61,9 +61,9 @@ pub fn change(edit tx: Tx, site: Site, id: Id<Devices>, patch: http.Patch<Settin
   claim before save(_, at, device, settings, measurements, trims) {
     last lock(_, at, id) returned device
       and last measurements_of(_, at, device.id) returned measurements
-      and every each in measurements { each.has_code_in(settings.trim()) }
+      and every each in measurements { each.has_code_in(settings.range()) }
       and last trims_of(_, at, device.id) returned trims
-      and every each in trims { settings.trim().has(each.code) }
+      and every each in trims { settings.range().has(each.code) }
   }
 
   claim before save(_, _, device, settings, _, _) {
@@ -132,7 +132,7 @@ pub fn add_measurement(
 
   claim before db.Tx.insert<Measurements, sql.OneOwner, Logged>(_, _, row) {
     last lock(_, site, id) returned device
-      and row.measurement.value.has_code_in(device.settings.value.trim())
+      and row.measurement.value.has_code_in(device.settings.value.range())
   }
 
   claim before db.Tx.insert<Measurements, sql.OneOwner, Logged>(_, _, row) {
@@ -187,7 +187,7 @@ pub fn put_trim(edit tx: Tx, site: Site, id: Id<Devices>, recorded: RecordedTrim
   claim before db.Tx.insert<Trims, sql.OneOwner, RecordedTrim>(_, _, row) {
     row == recorded
       and last lock(_, site, id) returned device
-      and device.settings.value.trim().has(row.code)
+      and device.settings.value.range().has(row.code)
   }
 
   claim if succeeds {

@@ -4,7 +4,7 @@ import sql { Row }
 import time { Date }
 import ./aging { Curve, Point }
 import ./device { Measurement, Settings }
-import ./trim { Code, Ppb, Trim }
+import ./trim { Code, Ppb, CodeRange }
 
 // The optional fields are none until the device has been measured.
 pub data Forecast is Row {
@@ -25,7 +25,7 @@ pub Forecast is Json { writes_null = true }
 
 // It uses no port, so it can't read any measurements but these.
 pub fn of(settings: Settings, measurements: [Measurement], today: Date) -> Forecast uses nothing {
-  require measurements.all(each => each.has_code_in(settings.trim()))
+  require measurements.all(each => each.has_code_in(settings.range()))
 
   // No number overflows. The tests try the bound that `rounded` relies on.
   claim never panics except [date_at, rounded]
@@ -54,7 +54,7 @@ pub fn of(settings: Settings, measurements: [Measurement], today: Date) -> Forec
   claim before aging.fit(points) {
     points.size == measurements.size and every i in 0..points.size {
       points[i].age == measurements[i].age_days
-        and identical(points[i].offset, F64(measurements[i].untrimmed_offset(settings.trim())))
+        and identical(points[i].offset, F64(measurements[i].untrimmed_offset(settings.range())))
     }
   }
 
@@ -69,7 +69,7 @@ pub fn of(settings: Settings, measurements: [Measurement], today: Date) -> Forec
   }
 
   // The outlook follows that same curve.
-  claim result.predicted_offset_ppb == curve_of(settings.trim(), measurements).map(
+  claim result.predicted_offset_ppb == curve_of(settings.range(), measurements).map(
     curve => rounded(
       curve.offset_at(time.days_between(settings.installed_on, result.predicted_for))
     )
@@ -79,7 +79,7 @@ pub fn of(settings: Settings, measurements: [Measurement], today: Date) -> Forec
   next_visit_on = date_at(settings, (last_age else 0) + settings.visit_interval_days)
   predicted_for = if next_visit_on < today { today } else { next_visit_on }
 
-  range = settings.trim()
+  range = settings.range()
   curve = curve_of(range, measurements)
     else return Forecast { measurement_count: 0, next_visit_on, predicted_for }
 
@@ -108,14 +108,14 @@ pub proof fn tolerance_changes_no_advice(
   measurements: [Measurement],
   today: Date,
 ) {
-  require measurements.all(each => each.has_code_in(settings.trim()))
+  require measurements.all(each => each.has_code_in(settings.range()))
 
   claim of(Settings { ..settings, tolerance_ppb }, measurements, today)
     == of(settings, measurements, today)
 }
 
 // This is the curve before its figures are rounded.
-pub fn curve_of(range: Trim, measurements: [Measurement]) -> Curve? {
+pub fn curve_of(range: CodeRange, measurements: [Measurement]) -> Curve? {
   require measurements.all(each => each.has_code_in(range))
 
   aging.fit(measurements.map(each => Point {
@@ -133,8 +133,8 @@ spec fn follows_trim_rules(settings: Settings, forecast: Forecast) -> Bool {
   code = forecast.recommended_code else return false
   headroom = forecast.headroom else return false
 
-  trim.is_best_code(settings.trim(), -offset.units, code)
-    and forecast.needs_new_crystal == trim.is_beyond_range(settings.trim(), -offset.units)
+  trim.is_best_code(settings.range(), -offset.units, code)
+    and forecast.needs_new_crystal == trim.is_beyond_range(settings.range(), -offset.units)
     and headroom == min(code - settings.lowest_code, settings.highest_code - code)
 }
 

@@ -6,7 +6,7 @@ import ./aging
 import ./course { Course }
 import ./device { Measurement, RecordedTrim, Settings }
 import ./forecast { Forecast }
-import ./trim { Code, Ppb, Tolerance, Trim }
+import ./trim { Code, Ppb, Tolerance, CodeRange }
 
 // Twenty years.
 const look_ahead_days = 7_305
@@ -34,8 +34,8 @@ pub fn of(
   advice: Forecast,
   today: Date,
 ) -> Outlook uses nothing {
-  require measurements.all(each => each.has_code_in(settings.trim()))
-  require trims.all(each => settings.trim().has(each.code))
+  require measurements.all(each => each.has_code_in(settings.range()))
+  require trims.all(each => settings.range().has(each.code))
 
   claim is_current_code(measurements, trims, result.current_code)
   claim match course_of(settings, measurements, advice, today) {
@@ -64,12 +64,12 @@ pub fn of(
           ahead.first + 1,
           forecast.age_on(settings, advice.next_visit_on),
         ) {
-          trim.is_within(settings.trim(), tolerance, ahead.units_at(age), code)
+          trim.is_within(settings.range(), tolerance, ahead.units_at(age), code)
         }
       }
   }
 
-  range = settings.trim()
+  range = settings.range()
   var outlook = Outlook { current_code: current_code(measurements, trims) }
   ahead = course_of(settings, measurements, advice, today) else return outlook
 
@@ -116,8 +116,8 @@ pub fn trims_only_spare_a_retrim(
   advice: Forecast,
   today: Date,
 ) -> Bool {
-  require measurements.all(each => each.has_code_in(settings.trim()))
-  require trims.all(each => settings.trim().has(each.code))
+  require measurements.all(each => each.has_code_in(settings.range()))
+  require trims.all(each => settings.range().has(each.code))
 
   claim result
 
@@ -153,16 +153,16 @@ fn course_of(
   advice: Forecast,
   today: Date,
 ) -> Course? {
-  require measurements.all(each => each.has_code_in(settings.trim()))
+  require measurements.all(each => each.has_code_in(settings.range()))
 
   claim (result is none) == measurements.is_empty()
   claim if result is some(ahead) {
-    identical(some(ahead.curve), forecast.curve_of(settings.trim(), measurements))
+    identical(some(ahead.curve), forecast.curve_of(settings.range(), measurements))
       and ahead.first == max(forecast.age_on(settings, today), 0)
       and ahead.last == max(ahead.first + 7_305, forecast.age_on(settings, advice.predicted_for))
   }
 
-  curve = try forecast.curve_of(settings.trim(), measurements)
+  curve = try forecast.curve_of(settings.range(), measurements)
 
   // A device that's installed tomorrow begins then.
   first = max(time.days_between(settings.installed_on, today), 0)
@@ -224,7 +224,7 @@ spec fn follows_course(
   ahead: Course,
   outlook: Outlook,
 ) -> Bool {
-  range = settings.trim()
+  range = settings.range()
   has_error = match outlook.current_code {
     some(code) => outlook.error_today_ppb is some(error)
       and error.units == ahead.units_at(ahead.first) + code * range.step.units
@@ -263,7 +263,7 @@ spec fn follows_course(
 // it's that one, and otherwise it's the nearest to the recommended code.
 spec fn follows_lasting_rules(
   ahead: Course,
-  range: Trim,
+  range: CodeRange,
   tolerance: Tolerance,
   recommended: Code,
   outlook: Outlook,

@@ -12,16 +12,17 @@ pub type Tolerance = Step  // The size of the greatest error that a device may r
 pub type Code = Int where -2_147_483_648 <= it <= 2_147_483_647
 
 // A code corrects the frequency by that many steps. The range needn't include zero.
-pub data Trim { step: Step, lowest: Code, highest: Code } where is_possible(step, lowest, highest)
+pub data CodeRange { step: Step, lowest: Code, highest: Code }
+  where is_possible(step, lowest, highest)
 
 pub fn is_possible(step: Step, lowest: Code, highest: Code) -> Bool {
   most_steps = whole.units / step.units
   -most_steps <= lowest <= highest <= most_steps
 }
 
-pub fn Trim.has(self, code: Int) -> Bool { @lowest <= code <= @highest }
+pub fn CodeRange.has(self, code: Int) -> Bool { @lowest <= code <= @highest }
 
-pub fn Trim.correction(self, code: Code) -> Ppb {
+pub fn CodeRange.correction(self, code: Code) -> Ppb {
   require @has(code)
   claim result.units == code * @step.units
   claim -whole <= result <= whole
@@ -30,7 +31,7 @@ pub fn Trim.correction(self, code: Code) -> Ppb {
 }
 
 // How many codes are left between this one and the nearer end of the range.
-pub fn Trim.headroom(self, code: Code) -> Int {
+pub fn CodeRange.headroom(self, code: Code) -> Int {
   require @has(code)
   claim @has(code - result) and @has(code + result)
   claim code - result == @lowest or code + result == @highest
@@ -41,7 +42,7 @@ pub fn Trim.headroom(self, code: Code) -> Int {
 
 pub data Advice { code: Code, needs_new_crystal: Bool }
 
-pub fn Trim.recommend(self, desired: Ppb) -> Advice {
+pub fn CodeRange.recommend(self, desired: Ppb) -> Advice {
   claim is_best_code(self, desired.units, result.code)
   claim result.needs_new_crystal == is_beyond_range(self, desired.units)
   claim if desired.units < @lowest * @step.units { result.code == @lowest }
@@ -65,7 +66,7 @@ pub fn Trim.recommend(self, desired: Ppb) -> Advice {
 }
 
 // The codes that leave this offset within tolerance, if there are any.
-pub fn Trim.within(self, tolerance: Tolerance, offset: Ppb) -> Trim? {
+pub fn CodeRange.within(self, tolerance: Tolerance, offset: Ppb) -> CodeRange? {
   claim every code: Int {
     (result is some(codes) and codes.lowest <= code <= codes.highest)
       == (@lowest <= code <= @highest and is_within(self, tolerance, offset.units, code))
@@ -79,40 +80,40 @@ pub fn Trim.within(self, tolerance: Tolerance, offset: Ppb) -> Trim? {
   lowest = max(@lowest, (-tolerance - offset).units.ceil_div(@step.units))
   highest = min(@highest, (tolerance - offset).units.floor_div(@step.units))
   if lowest > highest { return none }
-  Trim { step: @step, lowest, highest }
+  CodeRange { step: @step, lowest, highest }
 }
 
 // ## The rules, in SPEC.md's terms
 // `desired` and `offset` are in thousandths of a part per billion.
 
-spec fn miss(trim: Trim, desired: Int, code: Int) -> Int {
-  (code * trim.step.units - desired).abs()
+spec fn miss(range: CodeRange, desired: Int, code: Int) -> Int {
+  (code * range.step.units - desired).abs()
 }
 
 // The code is in range, and every other is further off, or as far off and of greater magnitude.
-pub spec fn is_best_code(trim: Trim, desired: Int, code: Int) -> Bool {
-  trim.lowest <= code <= trim.highest and every other in trim.lowest..=trim.highest {
+pub spec fn is_best_code(range: CodeRange, desired: Int, code: Int) -> Bool {
+  range.lowest <= code <= range.highest and every other in range.lowest..=range.highest {
     other == code
-      or miss(trim, desired, code) < miss(trim, desired, other)
-      or (miss(trim, desired, code) == miss(trim, desired, other) and code.abs() < other.abs())
+      or miss(range, desired, code) < miss(range, desired, other)
+      or (miss(range, desired, code) == miss(range, desired, other) and code.abs() < other.abs())
   }
 }
 
-pub spec fn is_beyond_range(trim: Trim, desired: Int) -> Bool {
-  desired < trim.lowest * trim.step.units or desired > trim.highest * trim.step.units
+pub spec fn is_beyond_range(range: CodeRange, desired: Int) -> Bool {
+  desired < range.lowest * range.step.units or desired > range.highest * range.step.units
 }
 
 // A code's error is the offset plus its correction.
-pub spec fn is_within(trim: Trim, tolerance: Tolerance, offset: Int, code: Int) -> Bool {
-  (offset + code * trim.step.units).abs() <= tolerance.units
+pub spec fn is_within(range: CodeRange, tolerance: Tolerance, offset: Int, code: Int) -> Bool {
+  (offset + code * range.step.units).abs() <= tolerance.units
 }
 
 // If both ends of a range suit one offset, every offset that's in its reach has a code.
-pub proof fn leaves_no_gap(trim: Trim, tolerance: Tolerance, suited: Int, offset: Int) {
-  require is_within(trim, tolerance, suited, trim.lowest)
-  require is_within(trim, tolerance, suited, trim.highest)
-  require offset + trim.highest * trim.step.units >= -tolerance.units
-  require offset + trim.lowest * trim.step.units <= tolerance.units
+pub proof fn leaves_no_gap(range: CodeRange, tolerance: Tolerance, suited: Int, offset: Int) {
+  require is_within(range, tolerance, suited, range.lowest)
+  require is_within(range, tolerance, suited, range.highest)
+  require offset + range.highest * range.step.units >= -tolerance.units
+  require offset + range.lowest * range.step.units <= tolerance.units
 
-  claim any code in trim.lowest..=trim.highest { is_within(trim, tolerance, offset, code) }
+  claim any code in range.lowest..=range.highest { is_within(range, tolerance, offset, code) }
 }

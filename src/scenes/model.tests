@@ -24,10 +24,10 @@ type Action =
   | log(Slot, Visit, offset: i8, code: Small?)
   | log_without_code(Slot, Visit, offset: i8)
   | unlog_oldest(Slot)
-  | set_trim(Slot, step: Positive, Small, Small)
+  | set_range(Slot, step: Positive, Small, Small)
   | set_interval(Slot, Positive)
   | set_tolerance(Slot, Positive?)
-  | record_trim(Slot, Visit, code: Small)
+  | put_trim(Slot, Visit, code: Small)
   | delete_trim(Slot, Visit)
   | replace_crystal(Slot)
   | stay_off
@@ -44,19 +44,19 @@ const first_actions: List<Action> = [
   :log(1, 3, 20, none),
   :log(1, 4, 35, -1),
   :set_tolerance(0, 1),
-  :record_trim(0, 2, -3),
+  :put_trim(0, 2, -3),
   :set_tolerance(1, 2),
-  :record_trim(1, 4, -3),
+  :put_trim(1, 4, -3),
   :log(2, 0, 5, none),
   :log(2, 2, 21, none),
   :set_tolerance(2, 4),
-  :record_trim(2, 2, 0),
-  :record_trim(2, 2, -4),
+  :put_trim(2, 2, 0),
+  :put_trim(2, 2, -4),
   :log(2, 2, 25, -4),
   :replace_crystal(2),
   :log(2, 0, 127, none),
   :log(2, 2, 20, none),
-  :set_trim(2, 1, -1, 4),
+  :set_range(2, 1, -1, 4),
   :replace_crystal(2),
 ]
 
@@ -78,7 +78,7 @@ fn Model.act(edit self, technician: TestClient, action: Action) {
     :log(_, visit, offset, code) => {
       age = visit_ages[visit]
       reply = measure(technician, @path, age, offset, code)
-      fits = is_within(code, @lowest, @highest)
+      fits = is_in_range(code, @lowest, @highest)
       expect reply.status() == if fits { 201 } else { 400 }
       if fits {
         @readings.push(Reading { id: reply.text_at("measurement.id"), age, offset, code })
@@ -91,12 +91,12 @@ fn Model.act(edit self, technician: TestClient, action: Action) {
     :unlog_oldest(_) => if not @readings.is_empty() {
       expect technician.delete("{@path}/measurements/{@readings.remove(0).id}").status() == 204
     }
-    :set_trim(_, size, one_end, other_end) => {
+    :set_range(_, size, one_end, other_end) => {
       (step, lowest, highest) = (10 * size, min(one_end, other_end), max(one_end, other_end))
       range = json.object().int("lowest_code", lowest).int("highest_code", highest)
       status = technician.patch(@path, range.int("trim_step_ppb", step).finish()).status()
-      fits = @readings.all(reading => is_within(reading.code, lowest, highest))
-        and @trims.all((_, code) => is_within(code, lowest, highest))
+      fits = @readings.all(reading => is_in_range(reading.code, lowest, highest))
+        and @trims.all((_, code) => is_in_range(code, lowest, highest))
       expect status == if fits { 200 } else { 409 }
       if fits { self = Model { ..self, step, lowest, highest } }
     }
@@ -110,8 +110,8 @@ fn Model.act(edit self, technician: TestClient, action: Action) {
       body = json.object().put("tolerance_ppb", @tolerance).finish()
       expect technician.patch(@path, body).status() == 200
     }
-    :record_trim(_, visit, code) => {
-      fits = is_within(code, @lowest, @highest)
+    :put_trim(_, visit, code) => {
+      fits = is_in_range(code, @lowest, @highest)
       expect put_trim(technician, @path, visit_ages[visit], code).status()
         == if fits { 200 } else { 400 }
       if fits { @trims[visit_ages[visit]] = code }
@@ -128,7 +128,7 @@ fn Model.act(edit self, technician: TestClient, action: Action) {
   }
 }
 
-fn is_within(code: Int?, lowest: Int, highest: Int) -> Bool {
+fn is_in_range(code: Int?, lowest: Int, highest: Int) -> Bool {
   code is not some(set) or lowest <= set <= highest
 }
 
@@ -200,7 +200,7 @@ fn Model.outlook(self, today: Int, due_at: Int, recommended: Int?) -> Expected {
 
     if code != expected.code { continue }
     current_lasts = rank.0
-    expected.retrim_at = days.map(ahead => today + ahead)
+    expected.retrim_at = days.map(count => today + count)
     is_due = expected.retrim_at is some(age) and age < due_at
     if days == 0 or (@latest_mean(code) is some(mean) and mean.abs() > F64(tolerance)) {
       expected.state = "out"
@@ -278,10 +278,10 @@ test "every device agrees with a plain model, whatever is done to it and to the 
         :log(slot, ..)
           | :log_without_code(slot, ..)
           | :unlog_oldest(slot)
-          | :set_trim(slot, ..)
+          | :set_range(slot, ..)
           | :set_interval(slot, _)
           | :set_tolerance(slot, _)
-          | :record_trim(slot, ..)
+          | :put_trim(slot, ..)
           | :delete_trim(slot, _)
           | :replace_crystal(slot) => models[slot].act(technicians[slot], action)
         :stay_off => {

@@ -222,7 +222,7 @@ const surroundings: List<Text> = [
   "(PART) and false",
 ]
 
-data DrawnFilter { comparison: u8, state: outlook.TrimState, spelling: Spelling, within: List<u8> }
+data DrawnFilter { comparison: u8, state: outlook.TrimState, spelling: Spelling, nesting: List<u8> }
 
 test "a filter is refused just if some part of it asks for a state that doesn't exist" (
   drawn: List<DrawnFilter>,
@@ -235,7 +235,7 @@ test "a filter is refused just if some part of it asks for a state that doesn't 
       comparison = comparisons[one.comparison % comparisons.size]
       quoted = word.replace(`\`, `\\`).replace(`"`, `\"`)
       var filter = comparison.replace("WORD", "\"{quoted}\"")
-      for choice in one.within.first_items(8) {
+      for choice in one.nesting.first_items(8) {
         filter = surroundings[choice % surroundings.size].replace("PART", filter)
       }
 
