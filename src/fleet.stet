@@ -139,7 +139,7 @@ pub fn add_measurement(
     is_as_sent(row.measurement.value, sent)
   }
 
-  // It's logged once, as it was sent, and the advice that comes back is the refit's.
+  // It's logged once, as it was sent, and the device that comes back is the refit's.
   claim db.Tx.insert.calls.size <= 1
   claim if succeeds {
     db.Tx.insert<Measurements, sql.OneOwner, Logged>(_, _, result.0) returned _
@@ -317,9 +317,9 @@ fn work_out(
       or time.days_between(result.forecast.value.predicted_for, runs_out_on) > 0
   }
 
-  advice = forecast.of(settings, measurements, day)
-  ahead = outlook.of(settings, measurements, trims, advice, day)
-  Device { id, settings: Flat(settings), forecast: Flat(advice), outlook: Flat(ahead) }
+  forecast = forecast.of(settings, measurements, day)
+  outlook = outlook.of(settings, measurements, trims, forecast, day)
+  Device { id, settings: Flat(settings), forecast: Flat(forecast), outlook: Flat(outlook) }
 }
 
 fn today() -> time.Date { time.date(Clock.now()) }

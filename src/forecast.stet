@@ -31,7 +31,7 @@ pub fn of(settings: Settings, measurements: [Measurement], today: Date) -> Forec
   claim never panics except [date_at, rounded]
 
   claim (result.predicted_offset_ppb is none) == measurements.is_empty()
-  claim follows_trim_rules(settings, result)
+  claim follows_advice_rules(settings, result)
   claim result.predicted_for >= today
   claim result.measurement_count == measurements.size
   claim follows_visit_rules(settings, measurements, today, result)
@@ -102,7 +102,7 @@ pub fn of(settings: Settings, measurements: [Measurement], today: Date) -> Forec
 }
 
 // A forecast is never given the trims, and this shows that it ignores the tolerance.
-pub proof fn tolerance_changes_no_advice(
+pub proof fn tolerance_changes_no_forecast(
   settings: Settings,
   tolerance_ppb: trim.Tolerance?,
   measurements: [Measurement],
@@ -125,7 +125,7 @@ pub fn curve_of(range: CodeRange, measurements: [Measurement]) -> Curve? {
 }
 
 // The desired correction is the predicted offset with its sign turned.
-spec fn follows_trim_rules(settings: Settings, forecast: Forecast) -> Bool {
+spec fn follows_advice_rules(settings: Settings, forecast: Forecast) -> Bool {
   offset = forecast.predicted_offset_ppb
     else return forecast.recommended_code is none
       and forecast.headroom is none

@@ -3,9 +3,9 @@ import json { Json }
 import sql { Row }
 import time { Date }
 import ./aging
-import ./course { Course }
+import ./course { Course, is_lasting_code, is_outlasted, is_retrim_day, is_run_out_day }
 import ./device { Measurement, RecordedTrim, Settings }
-import ./forecast { Forecast }
+import ./forecast { Forecast, age_on, curve_of, date_at }
 import ./trim { Code, Ppb, Tolerance, CodeRange }
 
 // Twenty years.
@@ -26,81 +26,82 @@ pub data Outlook is Row {
 
 pub Outlook is Json { writes_null = true }
 
-// `advice` is the forecast from the same settings, measurements and day.
+// The forecast has to be from the same settings, measurements and day.
 pub fn of(
   settings: Settings,
   measurements: [Measurement],
   trims: [RecordedTrim],
-  advice: Forecast,
+  forecast: Forecast,
   today: Date,
 ) -> Outlook uses nothing {
   require measurements.all(each => each.has_code_in(settings.range()))
   require trims.all(each => settings.range().has(each.code))
 
   claim is_current_code(measurements, trims, result.current_code)
-  claim match course_of(settings, measurements, advice, today) {
-    some(ahead) => follows_course(settings, measurements, advice, ahead, result)
+  claim match course_of(settings, measurements, forecast, today) {
+    some(course) => follows_course(settings, measurements, forecast, course, result)
     none => result == Outlook { current_code: result.current_code }
   }
 
-  claim follows_state_rules(settings, measurements, advice, result)
+  claim follows_state_rules(settings, measurements, forecast, result)
 
   // What a technician has just seen is never outvoted by the curve.
   claim if is_measured_out(settings, measurements, result.current_code) {
     result.trim_state == :out
-      and age_of(settings, result.retrim_on) == max(forecast.age_on(settings, today), 0)
+      and age_of(settings, result.retrim_on) == max(age_on(settings, today), 0)
   }
 
   // An overdue device is never due.
-  claim if advice.next_visit_on < today { result.trim_state != :due }
+  claim if forecast.next_visit_on < today { result.trim_state != :due }
 
   // Nobody is told to leave a device that's out of tolerance, or will be before its next visit.
   claim if result.trim_state == :good {
-    course_of(settings, measurements, advice, today) is some(ahead)
+    course_of(settings, measurements, forecast, today) is some(course)
       and settings.tolerance_ppb is some(tolerance)
       and result.current_code is some(code)
-      and if ahead.never_turns_back() and advice.next_visit_on <= advice.predicted_for {
-        every age in ahead.first..max(
-          ahead.first + 1,
-          forecast.age_on(settings, advice.next_visit_on),
-        ) {
-          trim.is_within(settings.range(), tolerance, ahead.units_at(age), code)
+      and if course.never_turns_back() and forecast.next_visit_on <= forecast.predicted_for {
+        every age in course.first..max(course.first + 1, age_on(settings, forecast.next_visit_on)) {
+          trim.is_within(settings.range(), tolerance, course.units_at(age), code)
         }
       }
   }
 
   range = settings.range()
   var outlook = Outlook { current_code: current_code(measurements, trims) }
-  ahead = course_of(settings, measurements, advice, today) else return outlook
+  course = course_of(settings, measurements, forecast, today) else return outlook
 
   // A crystal that isn't marked may be beyond its range today, and aging into it.
-  predicted_at = time.days_between(settings.installed_on, advice.predicted_for)
-  watched = if advice.needs_new_crystal { ahead } else { Course { ..ahead, first: predicted_at } }
-  outlook.crystal_runs_out_on =
-    watched.runs_out_at(range).map(age => forecast.date_at(settings, age))
+  predicted_at = time.days_between(settings.installed_on, forecast.predicted_for)
+  watched = if forecast.needs_new_crystal {
+    course
+  } else {
+    Course { ..course, first: predicted_at }
+  }
+
+  outlook.crystal_runs_out_on = watched.runs_out_at(range).map(age => date_at(settings, age))
   outlook.error_today_ppb =
-    outlook.current_code.map(code => ahead.offset_at(ahead.first) + range.correction(code))
+    outlook.current_code.map(code => course.offset_at(course.first) + range.correction(code))
 
   tolerance = settings.tolerance_ppb else return outlook
-  recommended = advice.recommended_code else panic("a device with a curve has a recommended code")
-  outlook.lasting_code = ahead.lasting_code(range, tolerance, recommended)
+  recommended = forecast.recommended_code else panic("a device with a curve has a recommended code")
+  outlook.lasting_code = course.lasting_code(range, tolerance, recommended)
 
   code = outlook.current_code else return outlook
   retrim_at = if latest_readings_are_out(measurements, tolerance, code) {
-    some(ahead.first)
+    some(course.first)
   } else {
-    ahead.retrim_at(range, tolerance, code)
+    course.retrim_at(range, tolerance, code)
   }
 
-  outlook.retrim_on = retrim_at.map(age => forecast.date_at(settings, age))
+  outlook.retrim_on = retrim_at.map(age => date_at(settings, age))
   outlook.trim_state = state(
-    is_out: retrim_at == ahead.first,
+    is_out: retrim_at == course.first,
     has_span: has_span(measurements),
-    is_due: outlook.retrim_on is some(day) and day < advice.next_visit_on,
+    is_due: outlook.retrim_on is some(day) and day < forecast.next_visit_on,
   )
 
   // Keeping the code that's set saves a retrim, but it's only a lasting code if none lasts longer.
-  if outlook.trim_state == :good and ahead.lasting_code(range, tolerance, code) == code {
+  if outlook.trim_state == :good and course.lasting_code(range, tolerance, code) == code {
     outlook.lasting_code = code
   }
 
@@ -113,7 +114,7 @@ pub fn trims_only_spare_a_retrim(
   settings: Settings,
   measurements: [Measurement],
   trims: [RecordedTrim],
-  advice: Forecast,
+  forecast: Forecast,
   today: Date,
 ) -> Bool {
   require measurements.all(each => each.has_code_in(settings.range()))
@@ -121,8 +122,8 @@ pub fn trims_only_spare_a_retrim(
 
   claim result
 
-  trimmed = of(settings, measurements, trims, advice, today)
-  untrimmed = of(settings, measurements, [], advice, today)
+  trimmed = of(settings, measurements, trims, forecast, today)
+  untrimmed = of(settings, measurements, [], forecast, today)
   trimmed.lasting_code == untrimmed.lasting_code
     or (trimmed.trim_state == :good and trimmed.lasting_code == trimmed.current_code)
 }
@@ -150,23 +151,23 @@ fn latest_readings_are_out(measurements: [Measurement], tolerance: Tolerance, co
 fn course_of(
   settings: Settings,
   measurements: [Measurement],
-  advice: Forecast,
+  forecast: Forecast,
   today: Date,
 ) -> Course? {
   require measurements.all(each => each.has_code_in(settings.range()))
 
   claim (result is none) == measurements.is_empty()
-  claim if result is some(ahead) {
-    identical(some(ahead.curve), forecast.curve_of(settings.range(), measurements))
-      and ahead.first == max(forecast.age_on(settings, today), 0)
-      and ahead.last == max(ahead.first + 7_305, forecast.age_on(settings, advice.predicted_for))
+  claim if result is some(course) {
+    identical(some(course.curve), curve_of(settings.range(), measurements))
+      and course.first == max(age_on(settings, today), 0)
+      and course.last == max(course.first + 7_305, age_on(settings, forecast.predicted_for))
   }
 
-  curve = try forecast.curve_of(settings.range(), measurements)
+  curve = try curve_of(settings.range(), measurements)
 
   // A device that's installed tomorrow begins then.
   first = max(time.days_between(settings.installed_on, today), 0)
-  predicted_at = time.days_between(settings.installed_on, advice.predicted_for)
+  predicted_at = time.days_between(settings.installed_on, forecast.predicted_for)
   Course { curve, first, last: max(first + look_ahead_days, predicted_at) }
 }
 
@@ -220,38 +221,38 @@ spec fn is_measured_out(settings: Settings, measurements: [Measurement], code: C
 spec fn follows_course(
   settings: Settings,
   measurements: [Measurement],
-  advice: Forecast,
-  ahead: Course,
+  forecast: Forecast,
+  course: Course,
   outlook: Outlook,
 ) -> Bool {
   range = settings.range()
   has_error = match outlook.current_code {
     some(code) => outlook.error_today_ppb is some(error)
-      and error.units == ahead.units_at(ahead.first) + code * range.step.units
+      and error.units == course.units_at(course.first) + code * range.step.units
     none => outlook.error_today_ppb is none
   }
 
   has_retrim_day = match (settings.tolerance_ppb, outlook.current_code) {
     (some(tolerance), some(code)) => is_measured_out(settings, measurements, code)
-      or course.is_retrim_day(ahead, range, tolerance, code, age_of(settings, outlook.retrim_on))
+      or is_retrim_day(course, range, tolerance, code, age_of(settings, outlook.retrim_on))
     else => outlook.retrim_on is none
   }
 
   has_lasting_code = match settings.tolerance_ppb {
-    some(tolerance) => advice.recommended_code is some(recommended)
-      and follows_lasting_rules(ahead, range, tolerance, recommended, outlook)
+    some(tolerance) => forecast.recommended_code is some(recommended)
+      and follows_lasting_rules(course, range, tolerance, recommended, outlook)
     none => outlook.lasting_code is none
   }
 
-  start = if advice.needs_new_crystal {
-    ahead.first
+  start = if forecast.needs_new_crystal {
+    course.first
   } else {
-    forecast.age_on(settings, advice.predicted_for)
+    age_on(settings, forecast.predicted_for)
   }
 
-  has_run_out_day = 0 <= start <= ahead.last
-    and course.is_run_out_day(
-      Course { ..ahead, first: start },
+  has_run_out_day = 0 <= start <= course.last
+    and is_run_out_day(
+      Course { ..course, first: start },
       range,
       age_of(settings, outlook.crystal_runs_out_on),
     )
@@ -262,32 +263,32 @@ spec fn follows_course(
 // It's always one of the codes that last longest. If a good device's current code is among them,
 // it's that one, and otherwise it's the nearest to the recommended code.
 spec fn follows_lasting_rules(
-  ahead: Course,
+  course: Course,
   range: CodeRange,
   tolerance: Tolerance,
   recommended: Code,
   outlook: Outlook,
 ) -> Bool {
-  is_nearest = course.is_lasting_code(ahead, range, tolerance, recommended, outlook.lasting_code)
+  is_nearest = is_lasting_code(course, range, tolerance, recommended, outlook.lasting_code)
   if outlook.trim_state != :good { return is_nearest }
 
   code = outlook.current_code else return false
   if outlook.lasting_code == some(code) {
-    return course.is_lasting_code(ahead, range, tolerance, code, outlook.lasting_code)
+    return is_lasting_code(course, range, tolerance, code, outlook.lasting_code)
   }
 
-  is_nearest and if ahead.never_turns_back() { course.is_outlasted(ahead, range, tolerance, code) }
+  is_nearest and if course.never_turns_back() { is_outlasted(course, range, tolerance, code) }
 }
 
 spec fn age_of(settings: Settings, day: Date?) -> Int? {
-  if day is some(date) { forecast.age_on(settings, date) } else { none }
+  if day is some(date) { age_on(settings, date) } else { none }
 }
 
 // There's an error just if there's a current code and a curve.
 spec fn follows_state_rules(
   settings: Settings,
   measurements: [Measurement],
-  advice: Forecast,
+  forecast: Forecast,
   outlook: Outlook,
 ) -> Bool {
   tolerance = settings.tolerance_ppb else return outlook.trim_state == :unknown
@@ -299,6 +300,6 @@ spec fn follows_state_rules(
 
   if not has_span(measurements) { return outlook.trim_state == :unknown }
 
-  is_due = outlook.retrim_on is some(day) and time.days_between(day, advice.next_visit_on) > 0
+  is_due = outlook.retrim_on is some(day) and time.days_between(day, forecast.next_visit_on) > 0
   outlook.trim_state == if is_due { :due } else { :good }
 }
