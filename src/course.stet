@@ -23,66 +23,78 @@ pub fn Course.retrim_at(self, range: CodeRange, tolerance: Tolerance, code: Code
   claim (result == @first) == not trim.is_within(range, tolerance, @units_at(@first), code)
 
   correction = range.correction(code)
-  @first_outside(-tolerance - correction, tolerance - correction)
+  @first_outside(@first, -tolerance - correction, tolerance - correction)
 }
 
-// The first day on which cancelling the offset takes more than the range has.
-pub fn Course.runs_out_at(self, range: CodeRange) -> Int? {
-  claim is_run_out_day(self, range, result)
+// The first day, from that one on, when cancelling the offset takes more than the range has.
+pub fn Course.runs_out_at(self, range: CodeRange, from: Int) -> Int? {
+  require 0 <= from <= @last
 
-  @first_outside(-range.correction(range.highest), -range.correction(range.lowest))
+  claim is_run_out_day(self, range, from, result)
+
+  @first_outside(from, -range.correction(range.highest), -range.correction(range.lowest))
 }
 
-// The code that stays within tolerance longest, and of several, the nearest to the preferred one.
-pub fn Course.lasting_code(self, range: CodeRange, tolerance: Tolerance, preferred: Code) -> Code? {
-  claim is_lasting_code(self, range, tolerance, preferred, result)
+// The codes that stay within tolerance longest, if any is within it on the first day.
+pub fn Course.longest_lasting(self, range: CodeRange, tolerance: Tolerance) -> CodeRange? {
+  claim every preferred: Code {
+    chosen: Code? = if result is some(codes) { codes.nearest_to(preferred) } else { none }
+    is_lasting_code(self, range, tolerance, preferred, chosen)
+  }
+
   claim never panics except [forecast.rounded]
 
   // These all suit the first day's offset, so the offsets that they suit have no gaps.
   codes = try range.within(tolerance, @offset_at(@first))
   least = -tolerance - codes.correction(codes.highest)
   most = tolerance - codes.correction(codes.lowest)
-  last_good = if @first_outside(least, most) is some(age) { age - 1 } else { @last }
+  last_good = if @first_outside(@first, least, most) is some(age) { age - 1 } else { @last }
 
   proof trim.leaves_no_gap(codes, tolerance, @units_at(@first), @units_at(last_good))
   lasting = codes.within(tolerance, @offset_at(last_good)) else panic("a code suits that day")
-  code = preferred.clamp(lasting.lowest, lasting.highest)
 
-  // It lasts to that day, and no code lasts beyond it.
-  prove if @never_turns_back() { lasts(self, range, tolerance, code, last_good) }
-  prove every other in range.lowest..=range.highest {
-    last_good == @last or not lasts(self, range, tolerance, other, last_good + 1)
+  // They all last to that day, no other does, and no code lasts beyond it.
+  prove if @never_turns_back() {
+    every code in lasting.lowest..=lasting.highest {
+      lasts(self, range, tolerance, code, last_good)
+    }
   }
 
   prove every other in range.lowest..=range.highest {
     if lasts(self, range, tolerance, other, last_good) {
-      (code - preferred).abs() <= (other - preferred).abs()
+      lasting.lowest <= other <= lasting.highest
     }
   }
 
-  code
+  prove every other in range.lowest..=range.highest {
+    last_good == @last or not lasts(self, range, tolerance, other, last_good + 1)
+  }
+
+  lasting
 }
 
 // A curve never turns back, so an offset that has left these bounds stays outside them. That lets a
 // refit look at about 15 days, and not at each of 20 years'.
-fn Course.first_outside(self, least: Ppb, most: Ppb) -> Int? {
-  claim (result == @first) == not (least.units <= @units_at(@first) <= most.units)
+fn Course.first_outside(self, from: Int, least: Ppb, most: Ppb) -> Int? {
+  require 0 <= from <= @last
+
+  claim (result == from) == not (least.units <= @units_at(from) <= most.units)
   claim if result is some(age) {
-    @first <= age <= @last and not (least.units <= @units_at(age) <= most.units)
+    from <= age <= @last and not (least.units <= @units_at(age) <= most.units)
   }
 
-  claim @day_before(result) < @first or least.units <= @units_at(@day_before(result)) <= most.units
-  claim if @never_turns_back() {
-    every age in @first..=@day_before(result) { least.units <= @units_at(age) <= most.units }
+  claim @day_before(result) < from or least.units <= @units_at(@day_before(result)) <= most.units
+  claim if @never_turns_back_from(from) {
+    every age in from..=@day_before(result) { least.units <= @units_at(age) <= most.units }
   }
 
-  if not (least <= @offset_at(@first) <= most) { return @first }
+  if not (least <= @offset_at(from) <= most) { return from }
   if least <= @offset_at(@last) <= most { return none }
 
-  var inside = @first, outside = @last
+  var inside = from, outside = @last
   while outside - inside > 1 {
     // The offset leaves the bounds between these two days.
-    invariant @first <= inside < outside <= @last
+    invariant from <= inside < outside <= @last
     invariant least.units <= @units_at(inside) <= most.units
     invariant not (least.units <= @units_at(outside) <= most.units)
 
@@ -103,11 +115,13 @@ pub spec fn Course.units_at(self, age: Int) -> Int {
 }
 
 // The prover can't see into a logarithm, so the rules suppose this, and the tests try it.
-pub spec fn Course.never_turns_back(self) -> Bool {
-  every age in @first..=@last {
+pub spec fn Course.never_turns_back(self) -> Bool { @never_turns_back_from(@first) }
+
+spec fn Course.never_turns_back_from(self, from: Int) -> Bool {
+  every age in from..=@last {
     every later in age..=@last {
-      @units_at(@first) <= @units_at(age) <= @units_at(later)
-        or @units_at(@first) >= @units_at(age) >= @units_at(later)
+      @units_at(from) <= @units_at(age) <= @units_at(later)
+        or @units_at(from) >= @units_at(age) >= @units_at(later)
     }
   }
 }
@@ -133,12 +147,12 @@ pub spec fn is_retrim_day(
     }
 }
 
-pub spec fn is_run_out_day(course: Course, range: CodeRange, end: Int?) -> Bool {
+pub spec fn is_run_out_day(course: Course, range: CodeRange, from: Int, end: Int?) -> Bool {
   (if end is some(age) {
-    course.first <= age <= course.last and trim.is_beyond_range(range, -course.units_at(age))
+    from <= age <= course.last and trim.is_beyond_range(range, -course.units_at(age))
   })
-    and if course.never_turns_back() {
-      every age in course.first..=course.day_before(end) {
+    and if course.never_turns_back_from(from) {
+      every age in from..=course.day_before(end) {
         not trim.is_beyond_range(range, -course.units_at(age))
       }
     }

@@ -5,6 +5,10 @@ fn rising() -> Course {
   Course { curve: Curve { initial: 30.0, rate: 20.0 / F64(10).ln() }, first: 99, last: 7_404 }
 }
 
+fn Course.lasting_code(self, range: CodeRange, tolerance: Tolerance, preferred: Code) -> Code? {
+  @longest_lasting(range, tolerance).map(codes => codes.nearest_to(preferred))
+}
+
 test "a code lasts until its error is more than the tolerance" {
   expect rising().retrim_at(byte_range, 12, -9) == 99
   expect rising().retrim_at(byte_range, 12, -7) == 398
@@ -18,7 +22,7 @@ test "the last day is looked at, and the one after it isn't" {
 }
 
 test "a crystal that's out of range on the first day has run out, even if it's coming back" {
-  expect rising().runs_out_at(CodeRange { step: 10, lowest: -128, highest: -8 }) == 99
+  expect rising().runs_out_at(CodeRange { step: 10, lowest: -128, highest: -8 }, from: 99) == 99
 }
 
 test "a lasting code is found among all 2^32" {
@@ -56,7 +60,7 @@ test "the searches agree with a walk" (
   range = CodeRange { step: Ppb.units(step), lowest, highest }
   never_at = course.last + 1
 
-  expect (course.runs_out_at(range) else never_at)
+  expect (course.runs_out_at(range, from: course.first) else never_at)
     == course.walk(offset => lowest * step <= -offset <= highest * step)
 
   var best: Int? = none, best_rank = (course.first, 0)

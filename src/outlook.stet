@@ -38,8 +38,11 @@ pub fn of(
   require trims.all(each => settings.range().has(each.code))
 
   claim is_current_code(measurements, trims, result.current_code)
-  claim match course_of(settings, measurements, forecast, today) {
-    some(course) => follows_course(settings, measurements, forecast, course, result)
+  claim match course_of(settings, measurements, today, age_on(settings, forecast.predicted_for)) {
+    some(course) => follows_error_rules(settings, course, result)
+      and follows_retrim_rules(settings, measurements, course, result)
+      and follows_lasting_rules(settings, forecast, course, result)
+      and follows_run_out_rules(settings, forecast, course, result)
     none => result == Outlook { current_code: result.current_code }
   }
 
@@ -56,7 +59,8 @@ pub fn of(
 
   // Nobody is told to leave a device that's out of tolerance, or will be before its next visit.
   claim if result.trim_state == :good {
-    course_of(settings, measurements, forecast, today) is some(course)
+    course_of(settings, measurements, today, age_on(settings, forecast.predicted_for))
+        is some(course)
       and settings.tolerance_ppb is some(tolerance)
       and result.current_code is some(code)
       and if course.never_turns_back() and forecast.next_visit_on <= forecast.predicted_for {
@@ -66,46 +70,23 @@ pub fn of(
       }
   }
 
-  range = settings.range()
-  var outlook = Outlook { current_code: current_code(measurements, trims) }
-  course = course_of(settings, measurements, forecast, today) else return outlook
-
-  // A crystal that isn't marked may be beyond its range today, and aging into it.
+  code = current_code(measurements, trims)
   predicted_at = time.days_between(settings.installed_on, forecast.predicted_for)
-  watched = if forecast.needs_new_crystal {
-    course
-  } else {
-    Course { ..course, first: predicted_at }
+  course = course_of(settings, measurements, today, predicted_at)
+    else return Outlook { current_code: code }
+
+  error = error_today(settings, course, code)
+  are_readings_out = latest_readings_are_out(settings, measurements, code)
+  retrim_on = retrim_day(settings, course, code, are_readings_out)
+  state = trim_state(settings, measurements, forecast, error, are_readings_out, retrim_on)
+  Outlook {
+    current_code: code,
+    error_today_ppb: error,
+    retrim_on,
+    trim_state: state,
+    lasting_code: lasting_code(settings, forecast, course, code, state),
+    crystal_runs_out_on: run_out_day(settings, forecast, course, predicted_at),
   }
-
-  outlook.crystal_runs_out_on = watched.runs_out_at(range).map(age => date_at(settings, age))
-  outlook.error_today_ppb =
-    outlook.current_code.map(code => course.offset_at(course.first) + range.correction(code))
-
-  tolerance = settings.tolerance_ppb else return outlook
-  recommended = forecast.recommended_code else panic("a device with a curve has a recommended code")
-  outlook.lasting_code = course.lasting_code(range, tolerance, recommended)
-
-  code = outlook.current_code else return outlook
-  retrim_at = if latest_readings_are_out(measurements, tolerance, code) {
-    some(course.first)
-  } else {
-    course.retrim_at(range, tolerance, code)
-  }
-
-  outlook.retrim_on = retrim_at.map(age => date_at(settings, age))
-  outlook.trim_state = state(
-    is_out: retrim_at == course.first,
-    has_span: has_span(measurements),
-    is_due: outlook.retrim_on is some(day) and day < forecast.next_visit_on,
-  )
-
-  // Keeping the code that's set saves a retrim, but it's only a lasting code if none lasts longer.
-  if outlook.trim_state == :good and course.lasting_code(range, tolerance, code) == code {
-    outlook.lasting_code = code
-  }
-
-  outlook
 }
 
 // What's set can only spare a good device a retrim. It never changes which code a retrim is to.
@@ -128,6 +109,8 @@ pub fn trims_only_spare_a_retrim(
     or (trimmed.trim_state == :good and trimmed.lasting_code == trimmed.current_code)
 }
 
+// ## Each field
+
 // A later measurement with another code shows that someone changed it and didn't say so.
 fn current_code(measurements: [Measurement], trims: [RecordedTrim]) -> Code? {
   claim is_current_code(measurements, trims, result)
@@ -139,20 +122,100 @@ fn current_code(measurements: [Measurement], trims: [RecordedTrim]) -> Code? {
   if is_stale { none } else { latest.code }
 }
 
-// Earlier readings hold the curve back, so it can miss a crystal that has jumped. The mean is never
-// worked out, so that rounding can't bring it within tolerance.
-fn latest_readings_are_out(measurements: [Measurement], tolerance: Tolerance, code: Code) -> Bool {
-  last_age = measurements.map(each => each.age_days).max() else return false
-  readings =
-    measurements.filter(each => each.age_days == last_age and (each.trim_code else 0) == code)
-  readings.sum(each => each.offset_ppb.units).abs() > readings.size * tolerance.units
+fn error_today(settings: Settings, course: Course, current: Code?) -> Ppb? {
+  code = try current
+  course.offset_at(course.first) + settings.range().correction(code)
 }
+
+fn retrim_day(settings: Settings, course: Course, current: Code?, are_readings_out: Bool) -> Date? {
+  claim match (settings.tolerance_ppb, current) {
+    (some(tolerance), some(code)) => if are_readings_out {
+      age_of(settings, result) == course.first
+    } else {
+      is_retrim_day(course, settings.range(), tolerance, code, age_of(settings, result))
+    }
+    else => result is none
+  }
+
+  (tolerance, code) = (try settings.tolerance_ppb, try current)
+  if are_readings_out { return date_at(settings, course.first) }
+  course.retrim_at(settings.range(), tolerance, code).map(age => date_at(settings, age))
+}
+
+fn trim_state(
+  settings: Settings,
+  measurements: [Measurement],
+  forecast: Forecast,
+  error: Ppb?,
+  are_readings_out: Bool,
+  retrim_on: Date?,
+) -> TrimState {
+  tolerance = settings.tolerance_ppb else return :unknown
+  error_ppb = error else return :unknown
+  state_for(
+    is_curve_out: error_ppb.abs() > tolerance,
+    are_readings_out: are_readings_out,
+    has_span: has_span(measurements),
+    is_due: retrim_on is some(day) and day < forecast.next_visit_on,
+  )
+}
+
+// This is for a device that has a tolerance, a current code and a curve.
+table state_for(
+  is_curve_out: Bool,
+  are_readings_out: Bool,
+  has_span: Bool,
+  is_due: Bool,
+) -> TrimState {
+  true  | _     | _     | _     => :out
+  false | true  | _     | _     => :out
+  false | false | false | _     => :unknown
+  false | false | true  | true  => :due
+  false | false | true  | false => :good
+}
+
+fn lasting_code(
+  settings: Settings,
+  forecast: Forecast,
+  course: Course,
+  current: Code?,
+  state: TrimState,
+) -> Code? {
+  proved require if state == :good {
+    current is some(code)
+      and settings.range().has(code)
+      and settings.tolerance_ppb is some(tolerance)
+      and trim.is_within(settings.range(), tolerance, course.units_at(course.first), code)
+  }
+
+  claim follows_lasting_rules(settings, forecast, course, Outlook {
+    current_code: current,
+    trim_state: state,
+    lasting_code: result,
+  })
+
+  tolerance = try settings.tolerance_ppb
+  recommended = forecast.recommended_code else panic("a device with a curve has a recommended code")
+  codes = try course.longest_lasting(settings.range(), tolerance)
+
+  // Keeping the code that's set saves a retrim.
+  if state == :good and current is some(code) and codes.has(code) { return code }
+  codes.nearest_to(recommended)
+}
+
+// A crystal that isn't marked may be beyond its range today, and aging into it.
+fn run_out_day(settings: Settings, forecast: Forecast, course: Course, predicted_at: Int) -> Date? {
+  from = if forecast.needs_new_crystal { course.first } else { predicted_at }
+  course.runs_out_at(settings.range(), from).map(age => date_at(settings, age))
+}
+
+// ## What the fields go by
 
 fn course_of(
   settings: Settings,
   measurements: [Measurement],
-  forecast: Forecast,
   today: Date,
+  predicted_at: Int,
 ) -> Course? {
   require measurements.all(each => each.has_code_in(settings.range()))
 
@@ -160,15 +223,31 @@ fn course_of(
   claim if result is some(course) {
     identical(some(course.curve), curve_of(settings.range(), measurements))
       and course.first == max(age_on(settings, today), 0)
-      and course.last == max(course.first + 7_305, age_on(settings, forecast.predicted_for))
+      and course.last == max(course.first + 7_305, predicted_at)
   }
 
   curve = try curve_of(settings.range(), measurements)
 
   // A device that's installed tomorrow begins then.
   first = max(time.days_between(settings.installed_on, today), 0)
-  predicted_at = time.days_between(settings.installed_on, forecast.predicted_for)
   Course { curve, first, last: max(first + look_ahead_days, predicted_at) }
+}
+
+// Earlier readings hold the curve back, so it can miss a crystal that has jumped. The mean is never
+// worked out, so that rounding can't bring it within tolerance.
+fn latest_readings_are_out(
+  settings: Settings,
+  measurements: [Measurement],
+  current: Code?,
+) -> Bool {
+  claim result == is_measured_out(settings, measurements, current)
+
+  tolerance = settings.tolerance_ppb else return false
+  code = current else return false
+  last_age = measurements.map(each => each.age_days).max() else return false
+  readings =
+    measurements.filter(each => each.age_days == last_age and (each.trim_code else 0) == code)
+  readings.sum(each => each.offset_ppb.units).abs() > readings.size * tolerance.units
 }
 
 // A rate of 0 doesn't tell, since a long span can give one too.
@@ -179,14 +258,6 @@ fn has_span(measurements: [Measurement]) -> Bool {
 
   ages = measurements.map(each => each.age_days)
   ages.min() is some(least) and ages.max() is some(greatest) and aging.shows_aging(least, greatest)
-}
-
-// This is for a device that has a tolerance, a current code and a curve.
-table state(is_out: Bool, has_span: Bool, is_due: Bool) -> TrimState {
-  true  | _     | _     => :out
-  false | false | _     => :unknown
-  false | true  | true  => :due
-  false | true  | false => :good
 }
 
 // ## The rules
@@ -218,70 +289,23 @@ spec fn is_measured_out(settings: Settings, measurements: [Measurement], code: C
   }
 }
 
-spec fn follows_course(
+spec fn follows_error_rules(settings: Settings, course: Course, outlook: Outlook) -> Bool {
+  code = outlook.current_code else return outlook.error_today_ppb is none
+  outlook.error_today_ppb is some(error)
+    and error.units == course.units_at(course.first) + code * settings.range().step.units
+}
+
+// `of` has a claim of its own for a device that was measured out of tolerance.
+spec fn follows_retrim_rules(
   settings: Settings,
   measurements: [Measurement],
-  forecast: Forecast,
   course: Course,
   outlook: Outlook,
 ) -> Bool {
-  range = settings.range()
-  has_error = match outlook.current_code {
-    some(code) => outlook.error_today_ppb is some(error)
-      and error.units == course.units_at(course.first) + code * range.step.units
-    none => outlook.error_today_ppb is none
-  }
-
-  has_retrim_day = match (settings.tolerance_ppb, outlook.current_code) {
-    (some(tolerance), some(code)) => is_measured_out(settings, measurements, code)
-      or is_retrim_day(course, range, tolerance, code, age_of(settings, outlook.retrim_on))
-    else => outlook.retrim_on is none
-  }
-
-  has_lasting_code = match settings.tolerance_ppb {
-    some(tolerance) => forecast.recommended_code is some(recommended)
-      and follows_lasting_rules(course, range, tolerance, recommended, outlook)
-    none => outlook.lasting_code is none
-  }
-
-  start = if forecast.needs_new_crystal {
-    course.first
-  } else {
-    age_on(settings, forecast.predicted_for)
-  }
-
-  has_run_out_day = 0 <= start <= course.last
-    and is_run_out_day(
-      Course { ..course, first: start },
-      range,
-      age_of(settings, outlook.crystal_runs_out_on),
-    )
-
-  has_error and has_retrim_day and has_lasting_code and has_run_out_day
-}
-
-// It's always one of the codes that last longest. If a good device's current code is among them,
-// it's that one, and otherwise it's the nearest to the recommended code.
-spec fn follows_lasting_rules(
-  course: Course,
-  range: CodeRange,
-  tolerance: Tolerance,
-  recommended: Code,
-  outlook: Outlook,
-) -> Bool {
-  is_nearest = is_lasting_code(course, range, tolerance, recommended, outlook.lasting_code)
-  if outlook.trim_state != :good { return is_nearest }
-
-  code = outlook.current_code else return false
-  if outlook.lasting_code == some(code) {
-    return is_lasting_code(course, range, tolerance, code, outlook.lasting_code)
-  }
-
-  is_nearest and if course.never_turns_back() { is_outlasted(course, range, tolerance, code) }
-}
-
-spec fn age_of(settings: Settings, day: Date?) -> Int? {
-  if day is some(date) { age_on(settings, date) } else { none }
+  tolerance = settings.tolerance_ppb else return outlook.retrim_on is none
+  code = outlook.current_code else return outlook.retrim_on is none
+  is_measured_out(settings, measurements, code)
+    or is_retrim_day(course, settings.range(), tolerance, code, age_of(settings, outlook.retrim_on))
 }
 
 // There's an error just if there's a current code and a curve.
@@ -302,4 +326,51 @@ spec fn follows_state_rules(
 
   is_due = outlook.retrim_on is some(day) and time.days_between(day, forecast.next_visit_on) > 0
   outlook.trim_state == if is_due { :due } else { :good }
+}
+
+// It's always one of the codes that last longest. If a good device's current code is among them,
+// it's that one, and otherwise it's the nearest to the recommended code.
+spec fn follows_lasting_rules(
+  settings: Settings,
+  forecast: Forecast,
+  course: Course,
+  outlook: Outlook,
+) -> Bool {
+  range = settings.range()
+  tolerance = settings.tolerance_ppb else return outlook.lasting_code is none
+  recommended = forecast.recommended_code else return false
+  is_nearest = is_lasting_code(course, range, tolerance, recommended, outlook.lasting_code)
+  if outlook.trim_state != :good { return is_nearest }
+
+  code = outlook.current_code else return false
+  if outlook.lasting_code == some(code) {
+    return is_lasting_code(course, range, tolerance, code, outlook.lasting_code)
+  }
+
+  is_nearest and if course.never_turns_back() { is_outlasted(course, range, tolerance, code) }
+}
+
+spec fn follows_run_out_rules(
+  settings: Settings,
+  forecast: Forecast,
+  course: Course,
+  outlook: Outlook,
+) -> Bool {
+  from = if forecast.needs_new_crystal {
+    course.first
+  } else {
+    age_on(settings, forecast.predicted_for)
+  }
+
+  0 <= from <= course.last
+    and is_run_out_day(
+      course,
+      settings.range(),
+      from,
+      age_of(settings, outlook.crystal_runs_out_on),
+    )
+}
+
+spec fn age_of(settings: Settings, day: Date?) -> Int? {
+  if day is some(date) { age_on(settings, date) } else { none }
 }

@@ -22,6 +22,8 @@ pub fn is_possible(step: Step, lowest: Code, highest: Code) -> Bool {
 
 pub fn CodeRange.has(self, code: Int) -> Bool { @lowest <= code <= @highest }
 
+pub fn CodeRange.nearest_to(self, code: Code) -> Code { code.clamp(@lowest, @highest) }
+
 pub fn CodeRange.correction(self, code: Code) -> Ppb {
   require @has(code)
   claim result.units == code * @step.units
