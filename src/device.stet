@@ -64,26 +64,41 @@ pub fn NewMeasurement.checked(self) -> Measurement {
 // The code that a technician left set at that age.
 pub data RecordedTrim is Json, Row { age_days: Age, code: Code }
 
-pub table Misfit | code: error.Sentence | reason: error.Sentence {
-  too_old        | "in_the_future"      | "A measurement's age is more than the device has reached."
-  bad_code       | "code_out_of_range"  | "A measurement's trim_code is outside the device's range."
+// Why a device can't have a measurement or a trim.
+pub table Misfit           | code: error.Sentence | reason: error.Sentence {
+  measurement_in_future    | "in_the_future"      | "A measurement's age is more than the device has reached."
+  measurement_out_of_range | "code_out_of_range"  | "A measurement's trim_code is outside the device's range."
+  trim_in_future           | "in_the_future"      | "A trim's age is more than the device has reached."
+  trim_out_of_range        | "code_out_of_range"  | "A trim's code is outside the device's range."
 }
 
-pub table reason_for_trim(misfit: Misfit) -> error.Sentence {
-  :too_old  => "A trim's age is more than the device has reached."
-  :bad_code => "A trim's code is outside the device's range."
+// A measurement or a trim, which has to fit its device's settings.
+pub trait Entry { misfit(self, settings: Settings, today: Date) -> Misfit? }
+
+pub Measurement is Entry {
+  fn misfit(self, settings: Settings, today: Date) -> Misfit? {
+    claim (result is none) == fits(settings, @age_days, @trim_code, today)
+
+    if not settings.has_reached(@age_days, today) { return :measurement_in_future }
+    if not @has_code_in(settings.range()) { return :measurement_out_of_range }
+    none
+  }
 }
 
-// Says why a device with these settings can't have a measurement or a trim of this age and code.
-pub fn Settings.refusal(self, age: Age, trim_code: Code?, today: Date) -> Misfit? {
-  // It's accepted just if it was made by tomorrow, with a code that the device has.
-  claim (result is none)
-    == (age - time.days_between(@installed_on, today) <= 1
-      and if trim_code is some(code) { @lowest_code <= code <= @highest_code })
+pub RecordedTrim is Entry {
+  fn misfit(self, settings: Settings, today: Date) -> Misfit? {
+    claim (result is none) == fits(settings, @age_days, @code, today)
 
-  if not @has_reached(age, today) { return :too_old }
-  if trim_code is some(code) and not @range().has(code) { return :bad_code }
-  none
+    if not settings.has_reached(@age_days, today) { return :trim_in_future }
+    if not settings.range().has(@code) { return :trim_out_of_range }
+    none
+  }
+}
+
+// It was made by tomorrow, with a code that the device has.
+spec fn fits(settings: Settings, age: Age, trim_code: Code?, today: Date) -> Bool {
+  age - time.days_between(settings.installed_on, today) <= 1
+    and if trim_code is some(code) { settings.lowest_code <= code <= settings.highest_code }
 }
 
 pub fn Measurement.has_code_in(self, range: CodeRange) -> Bool {

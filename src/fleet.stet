@@ -11,7 +11,7 @@ import server/http
 import server/row_ids { Id }
 import ./access { Devices, Measurements, Site, Trims }
 import ./aging { Age }
-import ./device { Measurement, NewMeasurement, RecordedTrim, Settings }
+import ./device { Entry, Measurement, NewMeasurement, RecordedTrim, Settings }
 import ./forecast { Forecast }
 import ./outlook { Outlook }
 
@@ -77,20 +77,21 @@ pub fn change(edit tx: Tx, site: Site, id: Id<Devices>, patch: http.Patch<Settin
   if settings.serial != saved.settings.value.serial { check_new_serial(settings.serial) }
   check_settings(edit tx, site, id, settings)
   measurements = measurements_of(edit tx, site, saved.id)
-  for measurement in measurements {
-    if settings.refusal(measurement.age_days, measurement.trim_code, today()) is some(misfit) {
-      fail error.conflict(misfit.reason, code: misfit.code)
-    }
-  }
-
+  check_fit(measurements, settings, today(), status: 409)
   trims = trims_of(edit tx, site, saved.id)
-  for recorded in trims {
-    if settings.refusal(recorded.age_days, recorded.code, today()) is some(misfit) {
-      fail error.conflict(device.reason_for_trim(misfit), code: misfit.code)
+  check_fit(trims, settings, today(), status: 409)
+  save(edit tx, site, saved, settings, measurements, trims)
+}
+
+// A new entry that doesn't fit is a bad request, but new settings conflict with one that's saved.
+fn check_fit<T: Entry>(entries: [T], settings: Settings, day: time.Date, status: u16) {
+  claim succeeds == every entry in entries { entry.misfit(settings, day) is none }
+
+  for entry in entries {
+    if entry.misfit(settings, day) is some(misfit) {
+      fail error.new(status, misfit.reason, code: misfit.code)
     }
   }
-
-  save(edit tx, site, saved, settings, measurements, trims)
 }
 
 fn check_new_serial(serial: Str) {
@@ -150,11 +151,7 @@ pub fn add_measurement(
 
   measurement = sent.checked()
   saved = lock(edit tx, site, id)
-  settings = saved.settings.value
-  if settings.refusal(measurement.age_days, measurement.trim_code, today()) is some(misfit) {
-    fail error.bad_request(misfit.reason, code: misfit.code)
-  }
-
+  check_fit([measurement], saved.settings.value, today(), status: 400)
   if saved.forecast.value.measurement_count >= max_measurements {
     fail error.conflict(
       "The device has as many measurements as it may.",
@@ -199,10 +196,7 @@ pub fn put_trim(edit tx: Tx, site: Site, id: Id<Devices>, recorded: RecordedTrim
   claim if succeeds { last refit returned result }
 
   saved = lock(edit tx, site, id)
-  if saved.settings.value.refusal(recorded.age_days, recorded.code, today()) is some(misfit) {
-    fail error.bad_request(device.reason_for_trim(misfit), code: misfit.code)
-  }
-
+  check_fit([recorded], saved.settings.value, today(), status: 400)
   trims = access.writable_trims(site, id)
   tx.execute("delete from {trims} where age_days = {recorded.age_days}")
   tx.insert(trims, recorded)
