@@ -14,10 +14,10 @@ import server/tables
 import ./access { Role }
 import ./database
 import ./device
+import ./device_list
 import ./device_routes
 import ./fleet
 import ./nightly
-import ./search
 import ./sites
 import ./visits
 
@@ -71,7 +71,7 @@ claim before db_query.build inside slots.run_when_free { true }
 fn add_routes(edit router: http.Router<Text>) {
   sites.add_routes(edit router)
   device_routes.add_routes(edit router)
-  search.add_routes(edit router)
+  device_list.add_routes(edit router)
   visits.add_routes(edit router)
   router.background(nightly.run)
   router.health("/healthz", () => true)

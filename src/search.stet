@@ -1,54 +1,19 @@
-// Lists a site's devices, by a filter and a sort order that the technician writes.
+// Builds the query for a site's devices, from a filter and a sort order that a technician writes.
 import error
 import filters
-import json { Json }
-import url
-import server/db
 import server/db_query { column }
 import server/http
-import server/owned
-import server/row
-import server/slots
-import server/verbs { Verbs }
-import ./access { Devices, Site, Technician }
-import ./fleet { Device }
+import ./access { Devices, Site }
 import ./outlook { TrimState }
 
-pub fn add_routes(edit router: http.Router<Text>) { router.read("GET /devices", list_devices) }
-
-// The database has 16 connections, and lets a quarter of them be used for sheets.
-const turns_per_site = 2
-
-// This leaves a search half of its request's time.
-const longest_wait = 15s
-
-// A search can keep a connection for many seconds, so a site's searches take turns. The caller
-// mustn't have a transaction open, since that would keep a connection while it waits.
-pub fn in_turn<R>(caller: Technician, run: fn() -> R fails error.Error) -> R {
-  slots.run_when_free("search/{caller.site.id}", () => turns_per_site, longest_wait, () => {
-    caller.check_still_admitted()
-    run()
-  }) else fail error.new(429, "The site's other searches are taking too long.", code: "busy")
-}
-
 pub data Search is http.Query { filter: Text = "", sort: Text = "" }
-
-// The library ignores a parameter that no input reads, so a misspelt filter would list everything.
-pub fn refuse_other_parameters(request: http.Request, taken: [Str]) {
-  query = request.target().cut('?').1 else return
-  for parameter in url.parse_query(query) {
-    if not taken.has(parameter.name) {
-      fail error.with_field(error.bad_request("isn't a parameter of this route"), parameter.name)
-    }
-  }
-}
 
 pub fn Search.query(self, site: Site) -> db_query.Query {
   claim before devices_table(at) { at == site }
 
   filter = if @filter.is_blank() { filters.everything() } else { filters.parse(@filter) }
   if has_misspelt_state(filter) {
-    fail error.bad_request("trim_state can only be unknown, out, due or good.")
+    fail error.bad_request("trim_state can only be {state_names()}.")
   }
 
   // Devices with no value come last in either direction, so they don't hide the worst ones.
@@ -73,6 +38,22 @@ fn has_misspelt_state(filter: filters.Filter) -> Bool {
 
 fn is_misspelt_state(field: filters.Name, value: filters.Value) -> Bool {
   field.text == "trim_state" and value is :text(word) and TrimState.from_name(word) is none
+}
+
+// Lists them as in "a, b or c".
+fn state_names() -> error.Sentence {
+  var names: error.Sentence = ""
+  for at, state in TrimState.all {
+    names = if at == 0 {
+      "{state}"
+    } else if at < TrimState.all.size - 1 {
+      "{names}, {state}"
+    } else {
+      "{names} or {state}"
+    }
+  }
+
+  names
 }
 
 // It has each field of a Device. The rows are only the site's, so it needs no rule of its own.
@@ -114,42 +95,8 @@ fn devices_table(site: Site) -> db_query.Table {
   )
 }
 
-// `total` counts the matches on all pages.
-data Found is Json { items: List<Device>, next: Text?, total: Int }
-
-fn list_devices(
-  caller: Technician,
-  request: http.Request,
-  search: Search,
-  paging: owned.Wanted<100>,
-) -> Found {
-  claim before access.readable_devices(site) { site == caller.site }
-
-  // The page and the total both come from the query on that site's rows.
-  claim before db_query.Query.page_in(query) { is_last_query(query) }
-  claim before db_query.Query.select_count(query) { is_last_query(query) }
-  claim before db.Tx.one<Int>(_, sent) {
-    last db_query.Query.select_count returned count and identical(count, sent)
-  }
-
-  claim if succeeds {
-    last db.Tx.one<Int> returned some(result.total)
-      and last db_query.Query.page_in<Device> returned page
-      and page.items == result.items
-  }
-
-  refuse_other_parameters(request, ["filter", "sort", "limit", "after"])
-  in_turn(caller, () => db.snapshot(tx => {
-    query = search.query(caller.site)
-    page = query.page_in<Device>(edit tx, paging.page())
-    Found {
-      items: page.items,
-      next: page.next,
-      total: row.required(tx.one<Int>(query.select_count())),
-    }
-  }))
-}
-
+// `Search.query` is proved to reach only its site's rows, but a route could still run some other
+// query. So the list and the sheet each claim this of the ones that they run.
 pub spec fn is_last_query(query: db_query.Query) -> Bool {
   last Search.query returned built and identical(built, query)
 }

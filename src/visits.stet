@@ -9,8 +9,10 @@ import server/sheets
 import server/verbs { Verbs }
 import ./access { Technician }
 import ./outlook { TrimState }
-import ./search { Search }
+import ./parameters
+import ./search { Search, is_last_query }
 import ./trim { Ppb }
+import ./turns { in_turn }
 
 pub fn add_routes(edit router: http.Router<Text>) { router.read("GET /visits.csv", export_visits) }
 
@@ -33,11 +35,11 @@ data Visit is Csv, Row {
 // It takes the same search as the list of devices, but puts the earliest visit first by default.
 fn export_visits(caller: Technician, request: http.Request, wanted: Search) -> http.Response {
   claim before access.readable_devices(site) { site == caller.site }
-  claim before db_query.Query.select(query) { search.is_last_query(query) }
+  claim before db_query.Query.select(query) { is_last_query(query) }
 
-  search.refuse_other_parameters(request, ["filter", "sort"])
+  parameters.refuse_others(request, ["filter", "sort"])
   sort = if wanted.sort.is_blank() { "next_visit_on" } else { wanted.sort[..] }
-  search.in_turn(caller, () => {
+  in_turn(caller, () => {
     query = Search { filter: wanted.filter, sort }.query(caller.site)
 
     // The first column is the serial, which a spreadsheet mustn't take for a date or a number.
