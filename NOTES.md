@@ -11,8 +11,9 @@
    than a tenth of the greatest, its aging rate is 0.
 4. Trims and tolerances never change a device's curve, visit dates, recommended code or mark.
 5. A device whose latest readings average out of tolerance is `out`, and its `retrim_on` is today. To find
-   those readings, take its greatest measured age first, and then the ones with its current code. Any other
-   device is, by its curve, within tolerance on every day from today until its `retrim_on`, and not on that day.
+   those readings, take its greatest measured age first, and then the ones with its current code, counting
+   null as 0. Any other device is, by its curve, within tolerance on every day from today until its
+   `retrim_on`, and isn't on that day.
 6. A lasting code is in its device's range and within tolerance today, and no code in that range stays so
    longer, up to the end of the look-ahead. A `good` device's is its current code, if that lasts as long.
    Every other device has the lasting code that it would have with no trim recorded.
@@ -62,7 +63,7 @@ What's worked out:
   step of 10, a prediction of 5.0003 counts as a tie, and gets code 0.
 - A day's offset comes from the fitted curve, and not from the rounded initial offset and rate that are shown.
 - The mean of the latest readings is compared with the tolerance exactly, without rounding.
-- Ages that are all 0 count as flat for want of a span. A long span whose rate comes out as 0 doesn't.
+- A long span whose rate comes out as 0 isn't flat for want of a span, so its device can be `good`.
 
 Searches:
 - Nulls sort last in either direction, and ties go by serial.
