@@ -2,7 +2,7 @@
 // by the device's age on it.
 import ./aging { Curve }
 import ./forecast
-import ./trim { Code, Ppb, Tolerance, CodeRange }
+import ./trim { Code, CodeRange, Ppb, Tolerance }
 
 // Anything after the last day counts as never.
 pub data Course { curve: Curve, first: Int, last: Int } where 0 <= first <= last
@@ -93,9 +93,10 @@ fn Course.first_outside(self, from: Int, least: Ppb, most: Ppb) -> Int? {
 
   var inside = from, outside = @last
   while outside - inside > 1 {
-    // The offset leaves the bounds between these two days.
     invariant from <= inside < outside <= @last
     invariant least.units <= @units_at(inside) <= most.units
+
+    // So the offset leaves the bounds between these two days.
     invariant not (least.units <= @units_at(outside) <= most.units)
 
     middle = inside + (outside - inside) / 2

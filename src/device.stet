@@ -5,7 +5,7 @@ import sql { Row }
 import time { Date }
 import unicode
 import ./aging { Age }
-import ./trim { Code, Ppb, Step, Tolerance, CodeRange }
+import ./trim { Code, CodeRange, Ppb, Step, Tolerance }
 
 pub type Serial = Text where 1 <= it.char_count() <= 100
 pub type Interval = Age where it >= 1

@@ -4,7 +4,7 @@ import sql { Row }
 import time { Date }
 import ./aging { Curve, Point }
 import ./device { Measurement, Settings }
-import ./trim { Code, Ppb, CodeRange }
+import ./trim { Code, CodeRange, Ppb }
 
 // The optional fields are none until the device has been measured.
 pub data Forecast is Row {

@@ -6,7 +6,7 @@ import ./aging
 import ./course { Course, is_lasting_code, is_outlasted, is_retrim_day, is_run_out_day }
 import ./device { Measurement, RecordedTrim, Settings }
 import ./forecast { Forecast, age_on, curve_of, date_at }
-import ./trim { Code, Ppb, Tolerance, CodeRange }
+import ./trim { Code, CodeRange, Ppb, Tolerance }
 
 // Twenty years.
 const look_ahead_days = 7_305
